@@ -1,0 +1,77 @@
+// What editors and translators commit. Each transaction is one line of JSON.
+import json { Json }
+import unicode
+
+pub type Language = en | ar
+
+pub fn Language.other(self) -> Language {
+  claim result != self
+
+  if self is :en { :ar } else { :en }
+}
+
+// A passage is named PAGE/NAME, as in baggage/allowance.
+pub type Passage = Text where is_passage(it), "must be PAGE/NAME"
+
+fn is_passage(text: Str) -> Bool {
+  (page, some(name)) = text.cut('/') else return false
+  not page.is_empty() and not name.is_empty()
+}
+
+pub fn page_of(passage: Passage) -> Str { passage.cut('/').0 }
+
+// A blank translation would otherwise release an edit with one language missing.
+pub type Filled = Text where not unicode.trim(it).is_empty(), "can't be blank"
+
+// Commits are numbered from 1, and a version of a passage has the number of the edit that made it.
+pub type Version = Int where it >= 1
+
+// What an edit makes of a passage: its text in one language, or nothing.
+pub type Content = en(Filled) | ar(Filled) | removed
+
+// Returns none for a removal, which has nothing to translate.
+pub fn Content.language(self) -> Language? {
+  match self {
+    :en(_) => :en
+    :ar(_) => :ar
+    :removed => none
+  }
+}
+
+// `base` is the version that the editor read, or none for a passage that has never existed.
+pub data Change { base: Version? = none, to: Content }
+
+// One version of a passage in both languages. One text is what the translator read, and the other
+// is what they wrote.
+pub data Translation { passage: Passage, version: Version, en: Filled, ar: Filled }
+
+pub fn Translation.was_made_from(self, source: Content) -> Bool {
+  match source {
+    :en(text) => @en == text
+    :ar(text) => @ar == text
+    :removed => false
+  }
+}
+
+// An edit has `changes`, and a translator's commit has `translations`. `after` names versions of
+// passages that an edit relies on, and that it mustn't be public without.
+pub data Transaction {
+  author: Filled,
+  changes: Map<Passage, Change> = Map(),
+  after: Map<Passage, Version> = Map(),
+  translations: List<Translation> = [],
+}
+  where changes.is_empty() != translations.is_empty(),
+    "needs changes or translations, but not both",
+    after.is_empty() or translations.is_empty(), "only an edit can have `after`"
+
+pub Transaction is Json
+
+pub data Malformed { reason: Text }
+
+pub fn parse(line: [u8]) -> Transaction {
+  json.decode_strict<Transaction>(line) catch e {
+    // The error's own text hides a Map's keys, and so wouldn't name the passage.
+    fail Malformed { reason: if e.path.is_empty() { "{e.reason}" } else { "{e.path}: {e.reason}" } }
+  }
+}

@@ -1,0 +1,55 @@
+import json
+
+fn complaint(line: Str) -> Text {
+  _ = parse(line) catch e { return e.reason }
+  "accepted"
+}
+
+test "an edit writes in either language, or removes" {
+  parsed = parse(
+    `{"author":"mona","changes":{"bags/fee":{"to":{"ar":"مجانا"}},"bags/old":{"base":2,"to":"removed"}},"after":{"fares/light":1}}`
+  )
+  expect parsed.changes.get("bags/fee") == Change { to: :ar("مجانا") }
+  expect parsed.changes.get("bags/old") == Change { base: 2, to: :removed }
+  expect parsed.after.get("fares/light") == 1
+}
+
+test "a translation is made from the text in its source's language" {
+  pair = Translation { passage: "bags/fee", version: 1, en: "Free", ar: "مجانا" }
+  expect pair.was_made_from(:en("Free")) and pair.was_made_from(:ar("مجانا"))
+  expect not pair.was_made_from(each(:en("free"), :en("مجانا"), :ar("Free"), :removed))
+}
+
+test "a page's name ends at the first slash" { expect page_of("bags/cabin/size") == "bags" }
+
+test "a malformed transaction is refused, with the reason" {
+  for (line, reason) in [
+    (`{"author":"a"}`, "needs changes or translations"),
+    (`{"author":" ","changes":{"p/a":{"to":"removed"}}}`, "can't be blank"),
+    (`{"author":"a","changes":{"p/a":{"to":{"ar":"\u00a0\n"}}}}`, "can't be blank"),
+    (`{"author":"a","changes":{"p/a":{"to":{"fr":"x"}}}}`, "p/a"),
+    (`{"author":"a","changes":{"p/a":{"to":{"en":"x","ar":"y"}}}}`, "p/a"),
+    (`{"author":"a","changes":{"p/a":{"base":0,"to":"removed"}}}`, "base"),
+    (`{"author":"a","changes":{"p/a":{"bsae":1,"to":"removed"}}}`, "bsae"),
+    (`{"author":"a","changes":{"p":{"to":"removed"}}}`, "PAGE/NAME"),
+    (`{"author":"a","changes":{"/a":{"to":"removed"}}}`, "PAGE/NAME"),
+    (`{"author":"a","changes":{"p/":{"to":"removed"}}}`, "PAGE/NAME"),
+    (`{"author":"a","changes":{"p/a":{"to":{"en":"x"}},"p/a":{"to":{"en":"y"}}}}`, "twice"),
+    (`{"author":"a","translations":[{"passage":"p/a","version":1,"en":"x"}]}`, "ar"),
+    (
+      `{"author":"a","after":{"p/b":1},"translations":[{"passage":"p/a","version":1,"en":"x","ar":"y"}]}`,
+      "only an edit",
+    ),
+    (
+      `{"author":"a","changes":{"p/b":{"to":"removed"}},"translations":[{"passage":"p/a","version":1,"en":"x","ar":"y"}]}`,
+      "not both",
+    ),
+  ] {
+    expect complaint(line).contains(reason)
+  }
+}
+
+test "a transaction reads back from one line" (transaction: Transaction) {
+  line = json.encode(transaction)
+  expect not line.has('\n') and parse(line) == transaction
+}
