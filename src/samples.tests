@@ -1,0 +1,24 @@
+// Short ways for tests to write transactions and histories.
+import ./history { History }
+import ./transaction { Change, Content, Passage, Transaction, Version }
+
+// An edit that changes each passage from a base version, where 0 stands for none.
+pub fn editing(
+  changes: [(Passage, Int, Content)],
+  after: [(Passage, Version)] = [],
+) -> Transaction {
+  Transaction {
+    author: "mona",
+    changes: Map.of(
+      changes,
+      ((passage, base, to)) => (passage, Change { base: Version.of(base), to }),
+    ),
+    after: Map.of_pairs(after),
+  }
+}
+
+pub fn history_of(transactions: [Transaction]) -> History {
+  var history = History()
+  for transaction in transactions { history.add(transaction) }
+  history
+}
