@@ -1,11 +1,15 @@
 // Every transaction that has been committed, in order, and the rules for accepting another.
-import ./transaction { Change, Passage, Transaction, Version }
+import ./transaction { Change, Passage, Transaction, Translation, Version }
+
+// Where a translation is: the index of its commit, and its position in that commit.
+data Place { index: Size, position: Size }
 
 pub type History {
   // Commit n is at index n - 1.
   pub readonly commits: List<Transaction> = [],
   // Each passage's versions, oldest first.
   versions: Map<Passage, List<Version>> = Map(),
+  translated: Map<(Passage, Version), Place> = Map(),
 }
   // A passage's versions form one line: each was written by someone who read the one before it.
   claim every index, commit in @commits {
@@ -19,8 +23,24 @@ pub type History {
     }
   }
 
+  // Every translation was made from the very text of the version that it names.
+  claim every commit in @commits {
+    every translation in commit.translations { matches_source(@commits, translation) }
+  }
+
+  // The two indexes agree with the commits. It follows that no version is translated twice.
   claim every passage: Passage {
     is_latest(@commits, @commits.size, passage, last_version(@versions, passage))
+  }
+  claim every index, commit in @commits {
+    every position, translation in commit.translations {
+      @translated.get(key_of(translation)) == Place { index, position }
+    }
+  }
+  claim every key, place in @translated {
+    place.index < @commits.size
+      and place.position < @commits[place.index].translations.size
+      and key_of(@commits[place.index].translations[place.position]) == key
   }
 
 pub spec fn has_version(commits: [Transaction], passage: Passage, version: Int) -> Bool {
@@ -44,6 +64,28 @@ pub spec fn is_latest(
     }
 }
 
+// Whether the translation names a version, and has that version's text in that version's language.
+pub spec fn matches_source(commits: [Transaction], translation: Translation) -> Bool {
+  has_version(commits, translation.passage, translation.version)
+    and match commits[translation.version - 1].changes[translation.passage].to {
+      :en(text) => translation.en == text
+      :ar(text) => translation.ar == text
+      :removed => false
+    }
+}
+
+pub spec fn is_translated(commits: [Transaction], passage: Passage, version: Int) -> Bool {
+  any commit in commits {
+    any translation in commit.translations {
+      translation.passage == passage and translation.version == version
+    }
+  }
+}
+
+fn key_of(translation: Translation) -> (Passage, Version) {
+  (translation.passage, translation.version)
+}
+
 fn last_version(versions: Map<Passage, List<Version>>, passage: Passage) -> Version? {
   (try versions.get(passage)).last()
 }
@@ -52,6 +94,8 @@ pub type Refusal =
   | stale_base(passage: Passage, latest: Version?)
   | nothing_to_remove(passage: Passage)
   | no_such_version(passage: Passage, version: Version)
+  | different_source(passage: Passage, version: Version)
+  | already_translated(passage: Passage, version: Version)
 
 pub fn History.new() -> History { History {} }
 
@@ -69,26 +113,87 @@ pub fn History.change(self, passage: Passage, version: Version) -> read Change? 
   (try @commits.get(version - 1)).changes.get(passage)
 }
 
+pub fn History.translation(self, passage: Passage, version: Version) -> read Translation? {
+  claim (result is not none) == is_translated(@commits, passage, version)
+  claim if result is some(found) {
+    found.passage == passage
+      and found.version == version
+      and matches_source(@commits, found)
+      and any commit in @commits { commit.translations.has(found) }
+  }
+
+  place = try @translated.get((passage, version))
+  @commits[place.index].translations[place.position]
+}
+
 fn History.change_refusal(self, passage: Passage, change: Change) -> Refusal? {
   latest = @latest(passage)
   if change.base != latest { return :stale_base(passage, latest) }
 
-  has_text =
+  is_there =
     latest is some(version) and @change(passage, version) is some(last) and last.to is not :removed
-  if change.to is :removed and not has_text { return :nothing_to_remove(passage) }
+  if change.to is :removed and not is_there { return :nothing_to_remove(passage) }
   none
 }
 
-fn History.refusal(self, transaction: Transaction) -> Refusal? {
-  claim if result is none {
-    every passage, change in transaction.changes {
-      is_latest(@commits, @commits.size, passage, change.base)
+fn History.translation_refusal(self, translation: Translation) -> Refusal? {
+  (passage, version) = key_of(translation)
+  source = @change(passage, version) else return :no_such_version(passage, version)
+  if not translation.was_made_from(source.to) { return :different_source(passage, version) }
+  if @translated.has((passage, version)) { return :already_translated(passage, version) }
+  none
+}
+
+fn History.translations_refusal(self, translations: [Translation]) -> Refusal? {
+  claim (result is none)
+    == (are_distinct(translations) and every translation in translations {
+      matches_source(@commits, translation) and not @translated.has(key_of(translation))
+    })
+
+  var seen = Set<(Passage, Version)>()
+  for position, translation in translations {
+    invariant every key: (Passage, Version) {
+      seen.has(key) == any earlier in translations[..position] { key_of(earlier) == key }
+    }
+
+    invariant are_distinct(translations[..position])
+
+    if @translation_refusal(translation) is some(reason) { return reason }
+    if not seen.add(key_of(translation)) {
+      return :already_translated(translation.passage, translation.version)
     }
   }
 
-  claim if result is none {
-    every passage, version in transaction.after { has_version(@commits, passage, version) }
+  none
+}
+
+spec fn are_distinct(translations: [Translation]) -> Bool {
+  every later, translation in translations {
+    every earlier in 0..later { key_of(translations[earlier]) != key_of(translation) }
   }
+}
+
+// Whether the transaction may come next after these commits.
+pub spec fn is_allowed(commits: [Transaction], transaction: Transaction) -> Bool {
+  (every passage, change in transaction.changes {
+    is_latest(commits, commits.size, passage, change.base)
+      and (change.to is not :removed or has_text(commits, passage, change.base else 0))
+  })
+    and (every passage, version in transaction.after { has_version(commits, passage, version) })
+    and are_distinct(transaction.translations)
+    and every translation in transaction.translations {
+      matches_source(commits, translation)
+        and not is_translated(commits, translation.passage, translation.version)
+    }
+}
+
+pub spec fn has_text(commits: [Transaction], passage: Passage, version: Int) -> Bool {
+  has_version(commits, passage, version)
+    and commits[version - 1].changes[passage].to is not :removed
+}
+
+fn History.refusal(self, transaction: Transaction) -> Refusal? {
+  claim (result is none) == is_allowed(@commits, transaction)
 
   for passage, change in transaction.changes {
     if @change_refusal(passage, change) is some(reason) { return reason }
@@ -98,17 +203,19 @@ fn History.refusal(self, transaction: Transaction) -> Refusal? {
     if @change(passage, version) is none { return :no_such_version(passage, version) }
   }
 
-  none
+  @translations_refusal(transaction.translations)
 }
 
 // Adds the transaction as the next commit, or fails with a Refusal.
 pub fn History.add(edit self, take transaction: Transaction) {
+  claim succeeds == is_allowed(old @commits, old transaction)
   claim if succeeds { identical(@commits, old @commits + [old transaction]) }
   claim if fails { identical(self, old self) }
 
   if @refusal(transaction) is some(reason) { fail reason }
 
   add_versions(edit @versions, transaction.changes, @commits.size + 1)
+  add_places(edit @translated, transaction.translations, @commits.size)
   @commits.push(transaction)
 }
 
@@ -123,4 +230,24 @@ fn add_versions(
   }
 
   for passage, _ in changes { versions.get_or_insert(passage, []).push(version) }
+}
+
+fn add_places(
+  edit places: Map<(Passage, Version), Place>,
+  translations: [Translation],
+  index: Size,
+) {
+  proved require are_distinct(translations)
+  claim every position, translation in translations {
+    places.get(key_of(translation)) == Place { index, position }
+  }
+
+  claim every key: (Passage, Version) {
+    places.get(key) == (old places).get(key)
+      or any translation in translations { key_of(translation) == key }
+  }
+
+  for position, translation in translations {
+    places[key_of(translation)] = Place { index, position }
+  }
 }

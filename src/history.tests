@@ -1,4 +1,4 @@
-import ./samples { editing, history_of }
+import ./samples { editing, history_of, translating }
 
 test "a version has its edit's number, whichever language it's in" {
   history = history_of([
@@ -33,4 +33,48 @@ test "an edit can't rely on another passage's version, itself or the future" {
   version = each(2, 3, Int.max_value())
   early = editing([("bags/fee", 1, :en("Ten"))], after: [("bags/fee", version)])
   expect history.add(early) fails :no_such_version("bags/fee", _)
+}
+
+fn fee_changed_twice() -> History {
+  history_of([editing([("bags/fee", 0, :en("Free"))]), editing([("bags/fee", 1, :ar("مئة"))])])
+}
+
+test "a translation stays with the version that was read, even if that isn't the latest" {
+  var history = fee_changed_twice()
+  history.add(translating([("bags/fee", 1, "Free", "مجانا")]))
+  expect history.translation("bags/fee", 1) is some(found) and found.ar == "مجانا"
+  expect history.translation("bags/fee", 2) is none
+}
+
+test "a translation of other text than its version's is refused" {
+  var history = fee_changed_twice()
+  expect history.add(translating([("bags/fee", 2, "Free", "مجانا")])) fails :different_source(
+    "bags/fee",
+    2,
+  )
+  expect history.add(translating([("bags/fee", 3, "Free", "مجانا")])) fails :no_such_version(
+    "bags/fee",
+    3,
+  )
+
+  history.add(editing([("bags/fee", 2, :removed)]))
+  expect history.add(translating([("bags/fee", 3, "Hundred", "مئة")])) fails :different_source(
+    "bags/fee",
+    3,
+  )
+}
+
+test "a version is translated only once" {
+  var history = fee_changed_twice()
+  expect history.add(translating([
+    ("bags/fee", 2, "100", "مئة"),
+    ("bags/fee", 2, "Ten", "مئة"),
+  ])) fails :already_translated("bags/fee", 2)
+  expect history.translation("bags/fee", 2) is none
+
+  history.add(translating([("bags/fee", 2, "100", "مئة")]))
+  expect history.add(translating([("bags/fee", 2, "Ten", "مئة")])) fails :already_translated(
+    "bags/fee",
+    2,
+  )
 }

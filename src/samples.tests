@@ -1,6 +1,6 @@
 // Short ways for tests to write transactions and histories.
 import ./history { History }
-import ./transaction { Change, Content, Passage, Transaction, Version }
+import ./transaction { Change, Content, Filled, Passage, Transaction, Translation, Version }
 
 // An edit that changes each passage from a base version, where 0 stands for none.
 pub fn editing(
@@ -14,6 +14,19 @@ pub fn editing(
       ((passage, base, to)) => (passage, Change { base: Version.of(base), to }),
     ),
     after: Map.of_pairs(after),
+  }
+}
+
+// A translator's commit. Each row has a passage, its version, the English and the Arabic.
+pub fn translating(rows: [(Passage, Version, Filled, Filled)]) -> Transaction {
+  Transaction {
+    author: "omar",
+    translations: rows.map(((passage, version, en, ar)) => Translation {
+      passage,
+      version,
+      en,
+      ar,
+    }),
   }
 }
 
