@@ -1,0 +1,161 @@
+// Which edits are public. That's worked out from the history and never stored, so there's no step
+// between a commit and its release for a crash to interrupt.
+import ./history { History, has_text, has_version, is_translated }
+import ./transaction { Passage, Transaction, Version }
+
+// Whether the commit and everything that it builds on are fully translated.
+pub spec fn is_ready(commits: [Transaction], number: Int) -> Bool {
+  decreases number
+
+  is_fully_translated(commits, number) and every earlier in 1..number {
+    if builds_on(commits, number, earlier) { is_ready(commits, earlier) }
+  }
+}
+
+pub spec fn is_fully_translated(commits: [Transaction], number: Int) -> Bool {
+  1 <= number <= commits.size and every passage, change in commits[number - 1].changes {
+    change.to is :removed or is_translated(commits, passage, number)
+  }
+}
+
+// Whether the later edit changes a passage that the earlier one changed, or names it in `after`.
+pub spec fn builds_on(commits: [Transaction], later: Int, earlier: Int) -> Bool {
+  1 <= earlier < later <= commits.size
+    and ((any passage, _ in commits[later - 1].changes { has_version(commits, passage, earlier) })
+      or any _, version in commits[later - 1].after { version == earlier })
+}
+
+// Returns the numbers of the commits that nothing holds back. A translator's commit is one of them.
+pub fn released(history: History) -> Set<Version> {
+  claim every number: Version { result.has(number) == is_ready(history.commits, number) }
+
+  var ready = Set<Version>()
+  for index in 0..history.size() {
+    invariant every number: Version {
+      ready.has(number) == (number <= index and is_ready(history.commits, number))
+    }
+
+    if can_release(history, index + 1, ready) { _ = ready.add(index + 1) }
+  }
+
+  ready
+}
+
+fn can_release(history: History, number: Version, ready: Set<Version>) -> Bool {
+  proved require number <= history.size()
+  proved require every earlier in 1..number {
+    ready.has(earlier) == is_ready(history.commits, earlier)
+  }
+
+  claim result == is_ready(history.commits, number)
+
+  spec commits = history.commits
+  direct = parents(history.commits[number - 1])
+  prove every parent in direct { builds_on(commits, number, parent) }
+  prove if direct.all(parent => ready.has(parent)) {
+    every earlier in 1..number {
+      if builds_on(commits, number, earlier) { is_ready(commits, earlier) }
+    }
+  } by {
+    parents_are_enough(history, number)
+  }
+
+  untranslated(history, number).is_empty() and direct.all(parent => ready.has(parent))
+}
+
+// Returns the edits that this one builds on directly: those of its bases, and of its `after`.
+pub fn parents(commit: Transaction) -> List<Version> {
+  claim every parent in result { is_parent(commit, parent) }
+  claim every _, change in commit.changes {
+    if change.base is some(base) { result.has(base) }
+  }
+
+  claim every _, version in commit.after { result.has(version) }
+
+  commit.changes.filter_map((_, change) => change.base) + commit.after.values()
+}
+
+pub spec fn is_parent(commit: Transaction, parent: Int) -> Bool {
+  (any _, change in commit.changes { change.base is some(base) and base == parent })
+    or any _, version in commit.after { version == parent }
+}
+
+// Returns the passages of this edit that have no translation yet.
+pub fn untranslated(history: History, number: Version) -> List<Passage> {
+  proved require number <= history.size()
+  claim every passage: Passage {
+    result.has(passage) == lacks_translation(history.commits, passage, number)
+  }
+
+  claim result.is_empty() == is_fully_translated(history.commits, number)
+
+  var missing = List<Passage>()
+  for passage, change in history.commits[number - 1].changes {
+    if change.to is not :removed and history.translation(passage, number) is none {
+      missing.push(passage)
+    }
+  }
+
+  missing
+}
+
+pub spec fn lacks_translation(commits: [Transaction], passage: Passage, version: Int) -> Bool {
+  has_text(commits, passage, version) and not is_translated(commits, passage, version)
+}
+
+// A passage's versions become ready in order.
+pub proof fn older_is_ready(commits: [Transaction], passage: Passage, older: Int, newer: Int) {
+  claim if older <= newer
+      and has_version(commits, passage, older)
+      and has_version(commits, passage, newer)
+      and is_ready(commits, newer) {
+    is_ready(commits, older)
+  }
+}
+
+// Any older version of a passage comes before its base, so only the base needs to be looked at.
+proof fn parents_are_enough(history: History, number: Version) {
+  require number <= history.size()
+
+  spec commits = history.commits
+  claim if every parent in 1..number {
+    if is_parent(commits[number - 1], parent) { is_ready(commits, parent) }
+  } {
+    every earlier in 1..number {
+      if builds_on(commits, number, earlier) { is_ready(commits, earlier) }
+    }
+  }
+
+  prove every passage, change in commits[number - 1].changes {
+    every earlier in 1..number {
+      if has_version(commits, passage, earlier) {
+        change.base is some(base)
+          and base < number
+          and is_parent(commits[number - 1], base)
+          and (is_ready(commits, earlier) or not is_ready(commits, base))
+      }
+    }
+  } by {
+    older_is_ready(commits, passage, earlier, change.base else 0)
+  }
+}
+
+// No later commit takes a released edit back from readers.
+pub proof fn stays_ready(commits: [Transaction], next: Transaction, number: Int) {
+  decreases number
+  claim if is_ready(commits, number) { is_ready(commits + [next], number) }
+
+  if not is_ready(commits, number) { return }
+  longer = commits + [next]
+  prove every index, commit in commits { identical(longer[index], commit) }
+  prove is_fully_translated(longer, number)
+  prove every earlier in 1..number {
+    if builds_on(longer, number, earlier) { builds_on(commits, number, earlier) }
+  }
+
+  prove every earlier in 1..number {
+    if is_ready(commits, earlier) { is_ready(longer, earlier) }
+  } by {
+    stays_ready(commits, next, earlier)
+  }
+}
