@@ -1,0 +1,39 @@
+import ./samples { editing, history_of, translating }
+import ./transaction { Content }
+
+fn shown(history: History) -> List<Text> {
+  pages(of(history))
+    .values()
+    .flat_map(page => page.map(pair => "{pair.passage} {pair.en} {pair.ar}"))
+}
+
+test "readers keep the old pairs until the whole edit is translated" {
+  var history = history_of([
+    editing([("bags/fee", 0, :en("Free")), ("bags/pets", 0, :ar("لا"))]),
+    translating([("bags/fee", 1, "Free", "مجانا"), ("bags/pets", 1, "No", "لا")]),
+    editing([("bags/fee", 1, :ar("مئة")), ("bags/pets", 1, :removed), ("desk/pay", 0, :en("Pay"))]),
+    translating([("bags/fee", 3, "100", "مئة")]),
+  ])
+  expect shown(history) == ["bags/fee Free مجانا", "bags/pets No لا"]
+
+  history.add(translating([("desk/pay", 3, "Pay", "ادفع")]))
+  expect shown(history) == ["bags/fee 100 مئة", "desk/pay Pay ادفع"]
+}
+
+test "a late translation releases its own version, and isn't paired with the newer text" {
+  history = history_of([
+    editing([("bags/fee", 0, :en("Free"))]),
+    editing([("bags/fee", 1, :en("Ten"))]),
+    translating([("bags/fee", 1, "Free", "مجانا")]),
+  ])
+  expect shown(history) == ["bags/fee Free مجانا"]
+}
+
+test "pages and passages are in order of name" {
+  names: List<Passage> = ["bags-extra/a", "bags/b", "bags/a"]
+  history = history_of([
+    editing(names.map(name => (name, 0, Content.en("x")))),
+    translating(names.map(name => (name, 1, "x", "y"))),
+  ])
+  expect shown(history) == ["bags/a x y", "bags/b x y", "bags-extra/a x y"]
+}
