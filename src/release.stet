@@ -114,7 +114,7 @@ pub proof fn older_is_ready(commits: [Transaction], passage: Passage, older: Int
 }
 
 // Any older version of a passage comes before its base, so only the base needs to be looked at.
-proof fn parents_are_enough(history: History, number: Version) {
+pub proof fn parents_are_enough(history: History, number: Version) {
   require number <= history.size()
 
   spec commits = history.commits
