@@ -219,6 +219,36 @@ pub fn History.add(edit self, take transaction: Transaction) {
   @commits.push(transaction)
 }
 
+// Returns the number of the commit that equals this transaction. There's at most one, because
+// committing a transaction makes its bases stale and its versions translated.
+pub fn History.find(self, transaction: Transaction) -> Version? {
+  claim if result is some(number) {
+    number <= @commits.size and @commits[number - 1] == transaction
+  }
+
+  number = try @rival(transaction)
+  if @commits.get(number - 1) == transaction { number } else { none }
+}
+
+// Returns the commit that has already taken the place of the transaction's first item.
+fn History.rival(self, transaction: Transaction) -> Version? {
+  for passage, change in transaction.changes {
+    versions = try @versions.get(passage)
+    return versions.get(versions.partition_point(version => version <= (change.base else 0)))
+  }
+
+  place = try @translated.get(key_of(try transaction.translations.first()))
+  place.index + 1
+}
+
+// Like `add`, but returns the commit's number, and accepts a repeat without adding it. So a script
+// that never got its answer can send the same transaction again.
+pub fn History.commit(edit self, take transaction: Transaction) -> Version {
+  if @find(transaction) is some(number) { return number }
+  @add(transaction)
+  @size()
+}
+
 fn add_versions(
   edit versions: Map<Passage, List<Version>>,
   changes: Map<Passage, Change>,

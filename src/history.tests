@@ -78,3 +78,18 @@ test "a version is translated only once" {
     2,
   )
 }
+
+test "a transaction that's sent again gets its old number, however much has happened since" {
+  sent = [
+    editing([("bags/fee", 0, :en("Free")), ("bags/size", 0, :en("Small"))]),
+    editing([("bags/fee", 1, :en("Ten"))]),
+    translating([("bags/fee", 2, "Ten", "عشرة"), ("bags/fee", 1, "Free", "مجانا")]),
+    editing([("bags/fee", 2, :en("Free"))]),
+  ]
+  var history = history_of(sent)
+  for index, again in sent { expect history.commit(again) == index + 1 }
+
+  reordered = editing([("bags/size", 0, :en("Small")), ("bags/fee", 0, :en("Free"))])
+  expect history.commit(reordered) == 1 and history.size() == 4
+  expect history.commit(editing([("bags/fee", 1, :en("Nine"))])) fails :stale_base("bags/fee", 4)
+}
