@@ -1,0 +1,125 @@
+// Keeps a history in a folder, in two files:
+//
+// - `history` has a line for each commit, and is only ever added to.
+// - `head` says how much of that file is committed. Replacing it is what commits a batch, so
+//   anything past that point is an unfinished write, and any flaw before it is damage.
+//
+// Each line of either file is a checksum, a space and some JSON. Writers take turns. Readers take
+// no lock, since the bytes that a head covers never change.
+import crc
+import io
+import json { Json }
+import ./history { History }
+import ./transaction { Transaction, Version }
+
+data Head { commits: Size, bytes: Size }
+Head is Json { is_saved = true }
+
+pub data Record { number: Version, transaction: Transaction }
+pub Record is Json { is_saved = true }
+
+pub type Problem = not_a_store | bad_head | bad_commit(number: Int)
+
+pub data NoSuchCommit { number: Int, last: Size }
+
+// Makes an empty store, unless the folder already has one.
+pub fn create(folder: Path) {
+  io.make_folders(folder)
+  _lock = io.lock("{folder}/")
+  _ = read_head(folder) catch Problem.not_a_store {
+    io.save("{folder}/history", [])
+    return save_head(folder, Head { commits: 0, bytes: 0 })
+  }
+}
+
+// Returns the history as it was just after commit `at`, or all of it.
+pub fn load(folder: Path, at: Size? = none) -> History {
+  head = read_head(folder)
+  count = at else head.commits
+  if count > head.commits { fail NoSuchCommit { number: count, last: head.commits } }
+  replay(folder, head, count)
+}
+
+// Lets `change` add commits to the history, and saves them all, or none if it fails.
+pub fn update<T: Owned, E>(folder: Path, change: fn(edit History) -> T fails E) -> T {
+  // A head never covers bytes that a power cut could lose, and success means that it's saved.
+  claim before save_head(_, _) { append returned _ }
+  claim if succeeds { save_head returned _ }
+
+  _lock = io.lock("{folder}/") catch io.Error { reason: :missing, .. } { fail Problem.not_a_store }
+  head = read_head(folder)
+  var history = replay(folder, head, head.commits)
+  outcome = change(edit history)
+  bytes = append(folder, head, history)
+  save_head(folder, Head { commits: history.size(), bytes })
+  outcome
+}
+
+// Writes the commits that `head` doesn't cover yet, and returns the file's new size.
+fn append(folder: Path, head: Head, history: History) -> Size {
+  claim if succeeds { io.Appender.sync returned _ }
+
+  var lines = ""
+  for index in head.commits..history.size() {
+    lines.add(seal(json.encode(Record { number: index + 1, transaction: history.commits[index] })))
+  }
+
+  var log = io.open_appender("{folder}/history")
+  log.cut_to(head.bytes)
+  log.add(lines)
+  log.sync()
+  log.size
+}
+
+fn save_head(folder: Path, head: Head) {
+  claim if succeeds { io.save returned _ }
+
+  io.save("{folder}/head", seal(json.encode(head)))
+}
+
+fn read_head(folder: Path) -> Head {
+  line = io.read("{folder}/head") catch io.Error { reason: :missing, .. } {
+    fail why_headless(folder)
+  }
+
+  // A writer may have been killed before its new head was durable. Nobody may be told of a version
+  // that a power cut could still undo, or its number could be given to a different text.
+  io.sync(folder)
+
+  sealed = line.strip_suffix("\n") else fail Problem.bad_head
+  body = unseal(sealed) else fail Problem.bad_head
+  json.decode_saved<Head>(body) catch _ { fail Problem.bad_head }
+}
+
+// A store that has lost its head mustn't be taken for an empty folder, and be started afresh. The
+// head is looked for again, in case another run has only just made the store.
+fn why_headless(folder: Path) -> Problem {
+  has_commits = io.stat("{folder}/history") is some(log) and log.size > 0
+  if has_commits and not io.exists("{folder}/head") { :bad_head } else { :not_a_store }
+}
+
+// Reads the first `count` commits, and puts each through the same rules as a new one.
+fn replay(folder: Path, head: Head, count: Size) -> History {
+  var history = History(), log = io.open("{folder}/history").into_reader(max_bytes: head.bytes)
+  for number in 1..=count {
+    damage = Problem.bad_commit(number)
+    line = log.read_until('\n') else fail damage
+    body = unseal(line) else fail damage
+    record = json.decode_saved<Record>(body) catch _ { fail damage }
+    if record.number != number { fail damage }
+    history.add(record.transaction) catch _ { fail damage }
+  }
+
+  if count == head.commits and log.position() != head.bytes { fail Problem.bad_commit(count) }
+  history
+}
+
+fn checksum(body: [u8]) -> Text { Int(crc.crc32(0, body)).hex(8) }
+
+fn seal(body: Str) -> Text { "{checksum(body)} {body}\n" }
+
+// Takes a line without its newline, and returns none if it fails its checksum.
+fn unseal(line: [u8]) -> [u8]? {
+  (sum, some(body)) = line.cut(' ') else return none
+  if sum == checksum(body).bytes { body } else { none }
+}
