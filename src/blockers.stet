@@ -1,4 +1,5 @@
 // What holds back each edit that isn't public yet.
+import json { Json }
 import ./history { History }
 import ./release { builds_on, is_ready, lacks_translation }
 import ./transaction { Filled, Passage, Version }
@@ -10,6 +11,8 @@ pub data Held {
   untranslated: List<Passage>,
   waits_for: List<Version>,
 }
+
+pub Held is Json { number as "edit" }
 
 // Returns the held edits, oldest first.
 pub fn all(history: History) -> List<Held> {
@@ -58,7 +61,7 @@ fn explain(history: History, number: Version, ready: Set<Version>) -> Held {
   Held {
     number,
     author: commit.author,
-    untranslated: release.untranslated(history, number),
+    untranslated: release.untranslated(history, number).sorted(),
     waits_for,
   }
 }

@@ -5,22 +5,32 @@ import system
 import ./batch
 import ./history { Refusal }
 import ./store
+import ./transaction { Language, Passage, Version }
 import ./views
 
 // Keeps pages in Arabic and English, and gives readers only what agrees in both.
 data Options { store: cli.File, command: Command }
 
 type Command =
-  | init                           // make an empty store
-  | commit                         // commit the transactions on standard input, one on each line
+  | init  // make an empty store
+  | commit  // commit the transactions on standard input, one on each line
   | read(pages: List<Text>, When)  // print public pages in both languages
+  | drafts(pages: List<Text>, When)  // list each passage's latest version, for editors
+  | todo(number: Version?, Todo)  // list what's to be translated, for all edits or to release one
+  | blockers(number: Version?, When)  // list what holds back all edits, or one
+  | log(passage: Passage?, When)  // list all commits, or one passage's
 
 data When {
   at: Size?,  // answer as things stood just after this commit
 }
 
+data Todo {
+  into: Language?,  // list only what needs translating into this language
+}
+
 Options is cli.Cli { store as "STORE", command as "COMMAND" }
 When is cli.Cli { at as "--at COMMIT" }
+Todo is cli.Cli { into as "--into" }
 
 table Outcome | exit_code: u8 {
   refused     | 1
@@ -40,6 +50,10 @@ fn run(folder: Path, command: Command) -> Text {
       views.json_lines([store.update(folder, (edit history) => batch.commit(edit history, lines))])
     }
     :read(pages, when) => views.read(store.load(folder, when.at), pages)
+    :drafts(pages, when) => views.drafts(store.load(folder, when.at), pages)
+    :todo(number, only) => views.jobs(store.load(folder), number, only.into)
+    :blockers(number, when) => views.json_lines(views.held(store.load(folder, when.at), number))
+    :log(passage, when) => views.log(store.load(folder, when.at), passage)
   }
 }
 
@@ -67,6 +81,7 @@ fn main() -> u8 {
       batch.MalformedLine(line) => report(:bad_input, "line {line.number}: {line.reason}")
       batch.RefusedLine(line) => report(:refused, "line {line.number}: {describe(line.reason)}")
       views.NotFound(:public_page(name)) => report(:refused, "no page named {name} is public")
+      views.NotFound(:edit_number(number)) => report(:refused, "there's no edit {number}")
       store.NoSuchCommit(missing) =>
         report(:refused, "there's no commit {missing.number}: the store has {missing.last}")
       store.Problem(:not_a_store) => report(:failed, "there's no store there: `init` makes one")

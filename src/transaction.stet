@@ -4,12 +4,6 @@ import unicode
 
 pub type Language = en | ar
 
-pub fn Language.other(self) -> Language {
-  claim result != self
-
-  if self is :en { :ar } else { :en }
-}
-
 // A passage is named PAGE/NAME, as in baggage/allowance.
 pub type Passage = Text where is_passage(it), "must be PAGE/NAME"
 
@@ -28,15 +22,6 @@ pub type Version = Int where it >= 1
 
 // What an edit makes of a passage: its text in one language, or nothing.
 pub type Content = en(Filled) | ar(Filled) | removed
-
-// Returns none for a removal, which has nothing to translate.
-pub fn Content.language(self) -> Language? {
-  match self {
-    :en(_) => :en
-    :ar(_) => :ar
-    :removed => none
-  }
-}
 
 // `base` is the version that the editor read, or none for a passage that has never existed.
 pub data Change { base: Version? = none, to: Content }
@@ -66,6 +51,10 @@ pub data Transaction {
     after.is_empty() or translations.is_empty(), "only an edit can have `after`"
 
 pub Transaction is Json
+
+pub fn Transaction.touches(self, passage: Passage) -> Bool {
+  @changes.has(passage) or @translations.any(translation => translation.passage == passage)
+}
 
 pub data Malformed { reason: Text }
 

@@ -1,10 +1,13 @@
 // What each command that only reads prints, as lines of JSON.
 import json { Json }
+import ./blockers { Held }
 import ./history { History }
+import ./release
 import ./snapshot
-import ./transaction { Translation }
+import ./store { Record }
+import ./transaction { Content, Filled, Language, Passage, Translation, Version, page_of }
 
-pub type NotFound = public_page(Text)
+pub type NotFound = public_page(Text) | edit_number(Version)
 
 // `snapshot` is the last commit that counts, which `--at` takes to give the same answer again.
 data Reading { snapshot: Size, pages: Map<Text, List<Translation>> }
@@ -20,6 +23,69 @@ pub fn read(history: History, names: [Text]) -> Text {
   wanted = Set.of(names)
   if not wanted.is_empty() { pages.retain((name, _) => wanted.has(name)) }
   json_lines([Reading { snapshot: history.size(), pages }])
+}
+
+data Draft { passage: Passage, version: Version, content: Content, released: Bool }
+Draft is Json
+
+// Gives each passage's latest version, which is the base for the next change to it. That's why
+// removed passages are included.
+pub fn drafts(history: History, pages: [Text]) -> Text {
+  wanted = Set.of(pages)
+  ready = release.released(history)
+  var rows = List<Draft>()
+  for index, commit in history.commits {
+    version: Version = index + 1
+    for passage, change in commit.changes {
+      is_wanted = wanted.is_empty() or wanted.has(page_of(passage))
+      if is_wanted and history.latest(passage) == version {
+        rows.push(Draft { passage, version, content: change.to, released: ready.has(version) })
+      }
+    }
+  }
+
+  rows.sort_by(row => (page_of(row.passage), row.passage[..]))
+  json_lines(rows)
+}
+
+// Gives every held edit, or just those that keep one edit from readers.
+pub fn held(history: History, number: Version?) -> List<Held> {
+  wanted = number else return blockers.all(history)
+  is_edit = history.commits.get(wanted - 1) is some(commit) and not commit.changes.is_empty()
+  if not is_edit { fail NotFound.edit_number(wanted) }
+  blockers.of_edit(history, wanted)
+}
+
+// A Translation with one language left for the translator to fill in.
+data Job { passage: Passage, version: Version, en: Filled? = none, ar: Filled? = none }
+Job is Json
+
+pub fn jobs(history: History, number: Version?, into: Language?) -> Text {
+  var rows = List<Job>()
+  for waiting in held(history, number) {
+    version = waiting.number
+    for passage in waiting.untranslated {
+      change = history.change(passage, version) else panic("an edit's passage has its version")
+      match change.to {
+        :en(text) => if into != :en { rows.push(Job { passage, version, en: text }) }
+        :ar(text) => if into != :ar { rows.push(Job { passage, version, ar: text }) }
+        :removed => panic("a removal needs no translation")
+      }
+    }
+  }
+
+  json_lines(rows)
+}
+
+// Gives every commit, or those that change or translate one passage.
+pub fn log(history: History, passage: Passage?) -> Text {
+  var text = ""
+  for index, commit in history.commits {
+    if passage is some(wanted) and not commit.touches(wanted) { continue }
+    text.add(json_lines([Record { number: index + 1, transaction: commit }]))
+  }
+
+  text
 }
 
 pub fn json_lines<T: Json>(rows: [T]) -> Text {
