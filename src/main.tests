@@ -1,5 +1,8 @@
 // These tests run the real main on a simulated machine.
-import server/scenarios { CommandResult, run_command }
+import tasks
+import server/scenarios {
+  CommandResult, check_all_or_nothing, check_concurrent, power_loss, run_command,
+}
 
 const write_fee =
   `{"author":"mona","changes":{"bags/fee":{"to":{"en":"Free"}},"desk/pay":{"to":{"ar":"ادفع"}}}}`
@@ -135,5 +138,69 @@ test "the log has every commit, or one passage's" with scenarios {
       `{"number":1,"transaction":{"author":"mona","changes":{"bags/fee":{"to":{"en":"Free"}},"desk/pay":{"to":{"ar":"ادفع"}}},"after":{},"translations":[]}}`,
       `{"number":3,"transaction":{"author":"sara","changes":{},"after":{},"translations":[{"passage":"desk/pay","version":1,"en":"Pay","ar":"ادفع"}]}}`,
     ])
+  })
+}
+
+// Leaves what a writer that was killed halfway would have.
+fn leave_unfinished_write() {
+  committed = scenarios.read_file("s/history") else panic("the store has a history")
+  scenarios.write_file("s/history", committed + "unfinished ".repeat(100))
+}
+
+test "whatever fails, a batch is saved whole or not at all" with scenarios {
+  with_store([write_fee], () => {
+    if each(false, true) { leave_unfinished_write() }
+    input = [translate_fee, translate_pay, raise_fee].join("\n")
+    check_all_or_nothing("s commit", input: input, reads: ["s read", "s log"])
+  })
+}
+
+test "whatever fails, init makes a whole store or none" with scenarios {
+  scenarios.run(main, autostart: false, () => check_all_or_nothing("s init", reads: ["s read"]))
+}
+
+test "what a reader was shown survives a power cut, even if its writer died" with scenarios {
+  with_store([write_fee, translate_fee], () => {
+    simulate(() => { _ = commit([translate_pay]) })
+    shown = run_command("s read")
+    expect shown == reading(2, []) or shown == reading(3, [bags_page, desk_page])
+    power_loss()
+    expect run_command("s read") == shown
+  })
+}
+
+table Job     | arguments: Str | input: Str {
+  raise       | "s commit"     | raise_fee
+  rival_raise | "s commit"     | `{"author":"lee","changes":{"bags/fee":{"base":1,"to":{"ar":"مئة"}}}}`
+  translate   | "s commit"     | translate_pay
+  read        | "s read"       | ""
+  init        | "s init"       | ""
+}
+
+test "two commands at once act as if one ran after the other" with scenarios {
+  set_time_limit(120s)
+  (first, second) = (each(Job.all), each(Job.all))
+  with_store([write_fee, translate_fee], () => {
+    leave_unfinished_write()
+    check_concurrent(
+      first.arguments,
+      second.arguments,
+      reads: ["s log"],
+      first_input: first.input,
+      second_input: second.input,
+    )
+  })
+}
+
+test "of three editors who read the same version, one wins" with scenarios {
+  with_store([write_fee], () => {
+    results = simulate(only: [], () => {
+      tasks.map_index(3, editor => commit([raise_fee.replace("Ten", "Fee {editor}")]))
+    })
+
+    winner = results.find(prints([`{"commits":[2],"released":[]}`])) else panic("nobody won")
+    stale = complains(1, "line 1: the base of bags/fee must be its latest version, 2")
+    expect results.count(result => result == stale) == 2
+    expect run_command("s drafts bags").stdout.contains("Fee {winner}")
   })
 }
