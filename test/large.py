@@ -1,0 +1,86 @@
+#!/usr/bin/env python3
+"""Runs every command on large histories of awkward shapes, and races real writers."""
+import json
+import os
+import subprocess
+import time
+from concurrent.futures import ThreadPoolExecutor
+
+SIZE = 100_000
+
+
+def run(*arguments, transactions=()):
+    text = "".join(json.dumps(each, ensure_ascii=False) + "\n" for each in transactions)
+    return subprocess.run([os.environ["PROGRAM"], *arguments], input=text.encode(), capture_output=True)
+
+
+def rows(*arguments, transactions=()):
+    start = time.monotonic()
+    done = run(*arguments, transactions=transactions)
+    assert done.returncode == 0, done.stderr
+    print(f"{time.monotonic() - start:5.2f} s  {' '.join(arguments)}")
+    return [json.loads(line) for line in done.stdout.splitlines()]
+
+
+def change(passage, base, text):
+    return {"author": "mona", "changes": {passage: {"base": base, "to": {"en": text}}}}
+
+
+def translate(jobs):
+    return {"author": "omar", "translations": [job | {"ar": "ترجمة " + job["en"]} for job in jobs]}
+
+
+def long_chain():
+    """Every edit rewrites one passage, so they all wait for the first one's translation."""
+    rows("chain", "init")
+    edits = [change("bags/fee", number or None, f"Fee {number + 1}") for number in range(SIZE)]
+    numbers = list(range(1, SIZE + 1))
+    for _ in ("sent", "sent again"):
+        assert rows("chain", "commit", transactions=edits) == [{"commits": numbers, "released": []}]
+
+    first, *rest = rows("chain", "todo", str(SIZE))
+    [receipt] = rows("chain", "commit", transactions=[translate([job]) for job in reversed(rest)])
+    assert receipt["released"] == []
+    assert [held["edit"] for held in rows("chain", "blockers", str(SIZE))] == numbers
+    assert rows("chain", "commit", transactions=[translate([first])])[0]["released"] == numbers
+    assert rows("chain", "read")[0]["pages"]["bags"][0]["ar"] == f"ترجمة Fee {SIZE}"
+    assert len(rows("chain", "log", "bags/fee")) == 2 * SIZE
+
+
+def wide_edit():
+    """One transaction writes every passage of a thousand pages."""
+    rows("wide", "init")
+    changes = {f"page{n % 1000}/{n}": {"to": {"en": f"Passage {n}"}} for n in range(SIZE)}
+    rows("wide", "commit", transactions=[{"author": "mona", "changes": changes}])
+    first, *rest = rows("wide", "todo")
+    rows("wide", "commit", transactions=[translate(rest)])
+    assert rows("wide", "read")[0]["pages"] == {}
+    assert rows("wide", "blockers")[0]["untranslated"] == [first["passage"]]
+    rows("wide", "commit", transactions=[translate([first])])
+    assert sum(map(len, rows("wide", "read")[0]["pages"].values())) == SIZE
+    assert len(rows("wide", "drafts")) == SIZE
+
+
+def racing_editors():
+    """A hundred editors, four at a time, each add one to a number, and try again if refused."""
+    rows("race", "init")
+    rows("race", "commit", transactions=[change("bags/fee", None, "0")])
+
+    def add_one(editor):
+        for _ in range(1000):
+            draft = json.loads(run("race", "drafts").stdout)
+            attempt = change("bags/fee", draft["version"], str(int(draft["content"]["en"]) + 1))
+            done = run("race", "commit", transactions=[attempt | {"author": f"editor {editor}"}])
+            if done.returncode == 0:
+                return
+            assert b"must be its latest version" in done.stderr, done.stderr
+        raise AssertionError("an editor never got a turn")
+
+    with ThreadPoolExecutor(4) as pool:
+        list(pool.map(add_one, range(100)))
+    assert rows("race", "drafts")[0]["content"] == {"en": "100"}
+
+
+long_chain()
+wide_edit()
+racing_editors()
