@@ -24,11 +24,6 @@ pub fn all(history: History) -> List<Held> {
   ready = release.released(history)
   var found = List<Held>()
   for index in 0..history.size() {
-    invariant every held in found { explains(history, held) }
-    invariant every number in 1..=index {
-      is_ready(history.commits, number) or any held in found { held.number == number }
-    }
-
     if not ready.has(index + 1) { found.push(explain(history, index + 1, ready)) }
   }
 

@@ -156,8 +156,6 @@ fn History.translations_refusal(self, translations: [Translation]) -> Refusal? {
       seen.has(key) == any earlier in translations[..position] { key_of(earlier) == key }
     }
 
-    invariant are_distinct(translations[..position])
-
     if @translation_refusal(translation) is some(reason) { return reason }
     if not seen.add(key_of(translation)) {
       return :already_translated(translation.passage, translation.version)

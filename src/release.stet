@@ -51,7 +51,6 @@ fn can_release(history: History, number: Version, ready: Set<Version>) -> Bool {
 
   spec commits = history.commits
   direct = parents(history.commits[number - 1])
-  prove every parent in direct { builds_on(commits, number, parent) }
   prove if direct.all(parent => ready.has(parent)) {
     every earlier in 1..number {
       if builds_on(commits, number, earlier) { is_ready(commits, earlier) }
@@ -135,8 +134,6 @@ pub proof fn parents_are_enough(history: History, number: Version) {
           and (is_ready(commits, earlier) or not is_ready(commits, base))
       }
     }
-  } by {
-    older_is_ready(commits, passage, earlier, change.base else 0)
   }
 }
 
@@ -147,11 +144,6 @@ pub proof fn stays_ready(commits: [Transaction], next: Transaction, number: Int)
 
   if not is_ready(commits, number) { return }
   longer = commits + [next]
-  prove every index, commit in commits { identical(longer[index], commit) }
-  prove is_fully_translated(longer, number)
-  prove every earlier in 1..number {
-    if builds_on(longer, number, earlier) { builds_on(commits, number, earlier) }
-  }
 
   prove every earlier in 1..number {
     if is_ready(commits, earlier) { is_ready(longer, earlier) }

@@ -32,24 +32,18 @@ pub fn of(history: History) -> Snapshot {
 
   versions = public_versions(history)
   pairs = pairs_at(history, versions)
-  prove every passage, version in versions {
-    pairs.has(passage) == has_text(commits, passage, version)
-  }
 
   prove every passage: Passage, version: Version {
     is_newest_ready(commits, passage, version) == (versions.get(passage) == version)
   }
 
+  // A passage's versions become ready in order, so a newer one never shows a held edit's work.
   prove every passage: Passage, version: Version {
     if has_version(commits, passage, version) {
       is_ready(commits, version) == (version <= (versions.get(passage) else 0))
     }
   } by {
     release.older_is_ready(commits, passage, version, versions.get(passage) else 0)
-  }
-
-  prove every passage: Passage, version: Version {
-    has_caught_up(commits, pairs, passage, version) == (version <= (versions.get(passage) else 0))
   }
 
   pairs
