@@ -18,3 +18,17 @@
 4. Nobody overwrites an edit that they haven't seen, or another translator's work.
 5. Every held edit is listed with what holds it back.
 6. A commit is saved whole or not at all. Once anyone has been told of it, no crash loses it.
+
+## Other rules
+- Names and texts are compared exactly, byte for byte. A passage's page ends at its first slash.
+- No text or author may be blank, and a field that's unknown or given twice is an error.
+- `after` may name any version that exists, and needn't name the latest.
+- Only a passage that has text can be removed. To bring it back, use the removal as the base.
+- Any change to a text needs a translation, even one that repeats earlier wording.
+- `read` fails, and prints nothing, if any page that it names has no public passage. `drafts` and
+  `log` print nothing for a name that they don't know.
+- `commit` skips blank lines, and refuses input that has no transaction.
+- A repeated transaction has to match in everything, including its author. Its receipt lists only
+  what the repeat itself released.
+- `init` leaves an existing store as it is.
+- The author is whoever a transaction says. Who may commit is up to the folder's permissions.
