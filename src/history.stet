@@ -30,7 +30,7 @@ pub type History {
 
   // The two indexes agree with the commits. It follows that no version is translated twice.
   claim every passage: Passage {
-    is_latest(@commits, @commits.size, passage, last_version(@versions, passage))
+    lists_versions(@commits, passage, versions_of(@versions, passage))
   }
   claim every index, commit in @commits {
     every position, translation in commit.translations {
@@ -42,6 +42,13 @@ pub type History {
       and place.position < @commits[place.index].translations.size
       and key_of(@commits[place.index].translations[place.position]) == key
   }
+
+  // No method changes or drops a commit.
+  claim every method { extends(@commits, old @commits) }
+
+pub spec fn extends(commits: [Transaction], earlier: [Transaction]) -> Bool {
+  earlier.size <= commits.size and identical(commits[..earlier.size], earlier)
+}
 
 pub spec fn has_version(commits: [Transaction], passage: Passage, version: Int) -> Bool {
   1 <= version <= commits.size and commits[version - 1].changes.has(passage)
@@ -62,6 +69,23 @@ pub spec fn is_latest(
     and every index, commit in commits {
       if (version else 0) <= index < count { not commit.changes.has(passage) }
     }
+}
+
+// Whether the list has every version of the passage and no other, oldest first.
+spec fn lists_versions(commits: [Transaction], passage: Passage, versions: [Version]) -> Bool {
+  (every version in versions { has_version(commits, passage, version) })
+    and (every index, commit in commits {
+      if commit.changes.has(passage) {
+        any version in versions { version == index + 1 }
+      }
+    })
+    and every later, version in versions {
+      every earlier in 0..later { versions[earlier] < version }
+    }
+}
+
+spec fn versions_of(versions: Map<Passage, List<Version>>, passage: Passage) -> [Version] {
+  if versions.get(passage) is some(found) { found } else { [] }
 }
 
 // Whether the translation names a version, and has that version's text in that version's language.
@@ -86,10 +110,6 @@ fn key_of(translation: Translation) -> (Passage, Version) {
   (translation.passage, translation.version)
 }
 
-fn last_version(versions: Map<Passage, List<Version>>, passage: Passage) -> Version? {
-  (try versions.get(passage)).last()
-}
-
 pub type Refusal =
   | stale_base(passage: Passage, latest: Version?)
   | nothing_to_remove(passage: Passage)
@@ -105,7 +125,7 @@ pub fn History.size(self) -> Size { @commits.size }
 pub fn History.latest(self, passage: Passage) -> Version? {
   claim is_latest(@commits, @commits.size, passage, result)
 
-  last_version(@versions, passage)
+  (try @versions.get(passage)).last()
 }
 
 // Returns the change that made this version of the passage, if there is such a version.
@@ -224,24 +244,52 @@ pub fn History.find(self, transaction: Transaction) -> Version? {
     number <= @commits.size and @commits[number - 1] == transaction
   }
 
+  claim every index, commit in @commits {
+    if commit == transaction { result == index + 1 }
+  }
+
   number = try @rival(transaction)
   if @commits.get(number - 1) == transaction { number } else { none }
 }
 
 // Returns the commit that has already taken the place of the transaction's first item.
 fn History.rival(self, transaction: Transaction) -> Version? {
-  for passage, change in transaction.changes {
-    versions = try @versions.get(passage)
-    return versions.get(versions.partition_point(version => version <= (change.base else 0)))
+  claim every index, commit in @commits {
+    if commit == transaction { result == index + 1 }
   }
+
+  for passage, change in transaction.changes { return @successor(passage, change.base) }
 
   place = try @translated.get(key_of(try transaction.translations.first()))
   place.index + 1
 }
 
+// Returns the version of the passage that was written over this base, if there's one yet.
+fn History.successor(self, passage: Passage, base: Version?) -> Version? {
+  claim every index, commit in @commits {
+    if commit.changes.get(passage) is some(change) and change.base == base { result == index + 1 }
+  }
+
+  versions = try @versions.get(passage)
+  versions.get(versions.partition_point(version => version <= (base else 0)))
+}
+
+pub spec fn is_repeat(commits: [Transaction], transaction: Transaction) -> Bool {
+  any commit in commits { commit == transaction }
+}
+
 // Like `add`, but returns the commit's number, and accepts a repeat without adding it. So a script
 // that never got its answer can send the same transaction again.
 pub fn History.commit(edit self, take transaction: Transaction) -> Version {
+  spec was_sent = is_repeat(old @commits, old transaction)
+  claim succeeds == (was_sent or is_allowed(old @commits, old transaction))
+  claim if succeeds {
+    result <= @commits.size and @commits[result - 1] == old transaction
+  }
+
+  claim if was_sent or fails { identical(self, old self) }
+  claim if succeeds and not was_sent { identical(@commits, old @commits + [old transaction]) }
+
   if @find(transaction) is some(number) { return number }
   @add(transaction)
   @size()
@@ -253,8 +301,8 @@ fn add_versions(
   version: Version,
 ) {
   claim every passage: Passage {
-    last_version(versions, passage)
-      == if changes.has(passage) { version } else { last_version(old versions, passage) }
+    versions_of(versions, passage)
+      == versions_of(old versions, passage) + if changes.has(passage) { [version] } else { [] }
   }
 
   for passage, _ in changes { versions.get_or_insert(passage, []).push(version) }
