@@ -1,7 +1,7 @@
 // The input of one `commit` command: a transaction on each line.
 import json { Json }
-import ./history { History, Refusal }
-import ./release
+import ./history { History, Refusal, extends, is_allowed, is_ascending, is_edit, is_repeat }
+import ./release { is_ready }
 import ./transaction { Transaction, Version }
 
 pub data Line { number: Int, transaction: Transaction }
@@ -29,10 +29,45 @@ pub fn parse(input: [u8]) -> List<Line> {
   lines
 }
 
+// Commits the lines in order, or fails with the first that's refused. The lines before that one
+// stay in the history, so the caller mustn't save it.
 pub fn commit(edit history: History, lines: [Line]) -> Receipt {
+  spec start = old history.commits
+  claim succeeds == every index in 0..lines.size { is_accepted(start, lines, index) }
+  claim if fails RefusedLine { number, .. } {
+    any index, line in lines {
+      line.number == number and is_first_refused(start, lines, index)
+    }
+  }
+
+  claim if succeeds { identical(history.commits, with_lines(start, lines)) }
+
+  // Each line's number in the receipt is that of a commit which equals it.
+  claim if succeeds {
+    result.commits.size == lines.size and every index, number in result.commits {
+      number <= history.size() and history.commits[number - 1] == lines[index].transaction
+    }
+  }
+
+  // The receipt has just the edits that these lines made public, once each and oldest first.
+  claim if succeeds {
+    is_ascending(result.released) and every number: Version {
+      result.released.has(number)
+        == (is_edit(history.commits, number)
+          and is_ready(history.commits, number)
+          and not is_ready(start, number))
+    }
+  }
+
   was_released = release.released(history)
   var commits = List<Version>()
-  for line in lines {
+  for index, line in lines {
+    invariant identical(history.commits, with_lines(start, lines[..index]))
+    invariant every earlier in 0..index { is_accepted(start, lines, earlier) }
+    invariant commits.size == index and every earlier, number in commits {
+      number <= history.size() and history.commits[number - 1] == lines[earlier].transaction
+    }
+
     commits.push(history.commit(line.transaction) catch reason {
       fail RefusedLine { number: line.number, reason }
     })
@@ -43,4 +78,25 @@ pub fn commit(edit history: History, lines: [Line]) -> Receipt {
   })
 
   Receipt { commits, released }
+}
+
+// The commits, followed by each line that doesn't repeat one of them or an earlier line.
+pub spec fn with_lines(commits: [Transaction], lines: [Line]) -> [Transaction] {
+  claim extends(result, commits)
+
+  last = lines.last() else return commits
+  earlier = with_lines(commits, lines[..lines.size - 1])
+  if is_repeat(earlier, last.transaction) { earlier } else { earlier + [last.transaction] }
+}
+
+// Whether this line may follow the commits and the lines before it.
+pub spec fn is_accepted(commits: [Transaction], lines: [Line], index: Int) -> Bool {
+  if not 0 <= index < lines.size { return false }
+  earlier = with_lines(commits, lines[..index])
+  is_repeat(earlier, lines[index].transaction) or is_allowed(earlier, lines[index].transaction)
+}
+
+pub spec fn is_first_refused(commits: [Transaction], lines: [Line], index: Int) -> Bool {
+  not is_accepted(commits, lines, index)
+    and every earlier in 0..index { is_accepted(commits, lines, earlier) }
 }

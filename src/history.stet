@@ -50,6 +50,11 @@ pub spec fn extends(commits: [Transaction], earlier: [Transaction]) -> Bool {
   earlier.size <= commits.size and identical(commits[..earlier.size], earlier)
 }
 
+// Whether the commit exists, and is an editor's and not a translator's.
+pub spec fn is_edit(commits: [Transaction], number: Int) -> Bool {
+  1 <= number <= commits.size and not commits[number - 1].changes.is_empty()
+}
+
 pub spec fn has_version(commits: [Transaction], passage: Passage, version: Int) -> Bool {
   1 <= version <= commits.size and commits[version - 1].changes.has(passage)
 }
@@ -79,9 +84,14 @@ spec fn lists_versions(commits: [Transaction], passage: Passage, versions: [Vers
         any version in versions { version == index + 1 }
       }
     })
-    and every later, version in versions {
-      every earlier in 0..later { versions[earlier] < version }
-    }
+    and is_ascending(versions)
+}
+
+// Whether the versions are oldest first, with none repeated.
+pub spec fn is_ascending(versions: [Version]) -> Bool {
+  every later, version in versions {
+    every earlier in 0..later { versions[earlier] < version }
+  }
 }
 
 spec fn versions_of(versions: Map<Passage, List<Version>>, passage: Passage) -> [Version] {

@@ -1,6 +1,6 @@
 // Which edits are public. That's worked out from the history and never stored, so there's no step
 // between a commit and its release for a crash to interrupt.
-import ./history { History, has_text, has_version, is_translated }
+import ./history { History, has_text, has_version, is_ascending, is_translated }
 import ./transaction { Passage, Transaction, Version }
 
 // Whether the commit and everything that it builds on are fully translated.
@@ -28,12 +28,15 @@ pub spec fn builds_on(commits: [Transaction], later: Int, earlier: Int) -> Bool 
 // Returns the numbers of the commits that nothing holds back. A translator's commit is one of them.
 pub fn released(history: History) -> Set<Version> {
   claim every number: Version { result.has(number) == is_ready(history.commits, number) }
+  claim is_ascending(result.keys())
 
   var ready = Set<Version>()
   for index in 0..history.size() {
     invariant every number: Version {
       ready.has(number) == (number <= index and is_ready(history.commits, number))
     }
+
+    invariant is_ascending(ready.keys())
 
     if can_release(history, index + 1, ready) { _ = ready.add(index + 1) }
   }
