@@ -23,6 +23,10 @@ pub fn of(history: History) -> Snapshot {
     }
   }
 
+  claim every pair: Translation {
+    (result.get(pair.passage) == pair) == is_public(commits, pair)
+  }
+
   // Nobody sees half of an edit: all its passages have caught up with it, or none has.
   claim every passage: Passage, version: Version {
     if has_version(commits, passage, version) {
@@ -68,6 +72,12 @@ fn pairs_at(history: History, versions: Map<Passage, Version>) -> Snapshot {
   }
 
   pairs
+}
+
+// Whether a translator committed this pair, for its passage's newest ready version.
+pub spec fn is_public(commits: [Transaction], pair: Translation) -> Bool {
+  is_newest_ready(commits, pair.passage, pair.version)
+    and any commit in commits { commit.translations.has(pair) }
 }
 
 pub spec fn is_newest_ready(commits: [Transaction], passage: Passage, version: Int) -> Bool {
@@ -130,12 +140,36 @@ fn set_versions(edit versions: Map<Passage, Version>, commit: Transaction, versi
   for passage, _ in commit.changes { versions[passage] = version }
 }
 
+pub type Pages = Map<Text, List<Translation>>
+
 // Groups the pairs by page. Pages and their passages are in order of name.
-pub fn pages(pairs: Snapshot) -> Map<Text, List<Translation>> {
-  var by_page = Map<Text, List<Translation>>()
-  for pair in pairs.values().sorted_by(pair => (page_of(pair.passage), pair.passage[..])) {
+pub fn pages(pairs: Snapshot) -> Pages {
+  proved require every passage, pair in pairs { pair.passage == passage }
+  claim is_laid_out(result)
+  claim every pair: Translation { shows(result, pair) == (pairs.get(pair.passage) == pair) }
+
+  var by_page = Pages()
+  sorted = pairs.values().sorted_by(pair => (page_of(pair.passage), pair.passage[..]))
+  for index, pair in sorted {
+    invariant is_laid_out(by_page)
+    invariant every other: Translation { shows(by_page, other) == sorted[..index].has(other) }
+
     by_page.get_or_insert(page_of(pair.passage), []).push(pair)
   }
 
   by_page
+}
+
+pub spec fn shows(by_page: Pages, pair: Translation) -> Bool {
+  by_page.get(page_of(pair.passage)) is some(page) and page.has(pair)
+}
+
+// Whether no page is empty, and each has only its own passages, once each and in order of name.
+pub spec fn is_laid_out(by_page: Pages) -> Bool {
+  every name, page in by_page {
+    not page.is_empty() and every later, pair in page {
+      page_of(pair.passage) == name
+        and every earlier in 0..later { page[earlier].passage < pair.passage }
+    }
+  }
 }

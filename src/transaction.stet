@@ -12,7 +12,11 @@ fn is_passage(text: Str) -> Bool {
   not page.is_empty() and not name.is_empty()
 }
 
-pub fn page_of(passage: Passage) -> Str { passage.cut('/').0 }
+pub fn page_of(passage: Passage) -> Str {
+  claim not result.has('/') and (result.bytes + ['/']).is_prefix_of(passage.bytes)
+
+  passage.cut('/').0
+}
 
 // A blank translation would otherwise release an edit with one language missing.
 pub type Filled = Text where not unicode.trim(it).is_empty(), "can't be blank"

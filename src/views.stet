@@ -1,20 +1,62 @@
 // What each command that only reads prints, as lines of JSON.
 import json { Json }
 import ./blockers { Held }
-import ./history { History }
-import ./release
-import ./snapshot
+import ./history { History, has_text, has_version, matches_source }
+import ./release { is_ready }
+import ./snapshot { Pages, is_laid_out, is_newest_ready, is_public, shows }
 import ./store { Record }
-import ./transaction { Content, Filled, Language, Passage, Translation, Version, page_of }
+import ./transaction {
+  Content, Filled, Language, Passage, Transaction, Translation, Version, page_of,
+}
 
 pub type NotFound = public_page(Text) | edit_number(Version)
 
 // `snapshot` is the last commit that counts, which `--at` takes to give the same answer again.
-data Reading { snapshot: Size, pages: Map<Text, List<Translation>> }
+data Reading { snapshot: Size, pages: Pages }
 Reading is Json
 
 // Gives every public page if there are no names.
 pub fn read(history: History, names: [Text]) -> Text {
+  claim succeeds == every name in names { has_public_page(history.commits, name) }
+  claim if succeeds { json.means(result, reading(history, names)) }
+
+  "{json.encode(reading(history, names))}\n"
+}
+
+fn reading(history: History, names: [Text]) -> Reading {
+  spec commits = history.commits
+  claim succeeds == every name in names { has_public_page(commits, name) }
+  claim if succeeds {
+    result.snapshot == commits.size and is_laid_out(result.pages)
+  }
+
+  // It has every public pair of the pages that were asked for, and nothing else.
+  claim if succeeds {
+    every pair: Translation {
+      shows(result.pages, pair) == (is_public(commits, pair) and is_asked_for(names, pair.passage))
+    }
+  }
+
+  // No pair mixes two versions.
+  claim if succeeds {
+    every _, page in result.pages {
+      every pair in page { matches_source(commits, pair) }
+    }
+  }
+
+  // Nobody who's shown one passage of an edit is left without another that they asked for.
+  claim if succeeds {
+    every seen: Translation, version: Version, other: Passage {
+      if shows(result.pages, seen)
+          and version <= seen.version
+          and has_version(commits, seen.passage, version)
+          and has_version(commits, other, version)
+          and is_asked_for(names, other) {
+        is_up_to(commits, result.pages, other, version)
+      }
+    }
+  }
+
   var pages = snapshot.pages(snapshot.of(history))
   for name in names {
     if not pages.has(name) { fail NotFound.public_page(name) }
@@ -22,7 +64,26 @@ pub fn read(history: History, names: [Text]) -> Text {
 
   wanted = Set.of(names)
   if not wanted.is_empty() { pages.retain((name, _) => wanted.has(name)) }
-  json_lines([Reading { snapshot: history.size(), pages }])
+  Reading { snapshot: history.size(), pages }
+}
+
+spec fn has_public_page(commits: [Transaction], name: Text) -> Bool {
+  any pair: Translation { is_public(commits, pair) and page_of(pair.passage) == name }
+}
+
+spec fn is_asked_for(names: [Text], passage: Passage) -> Bool {
+  names.is_empty() or any name in names { name == page_of(passage) }
+}
+
+// Whether the pages have this version of the passage or a later one, unless it's been removed
+// since.
+spec fn is_up_to(commits: [Transaction], pages: Pages, passage: Passage, version: Int) -> Bool {
+  (any pair: Translation {
+    pair.passage == passage and pair.version >= version and shows(pages, pair)
+  })
+    or any removal in version..=commits.size {
+      is_newest_ready(commits, passage, removal) and not has_text(commits, passage, removal)
+    }
 }
 
 data Draft { passage: Passage, version: Version, content: Content, released: Bool }
