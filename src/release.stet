@@ -25,6 +25,15 @@ pub spec fn builds_on(commits: [Transaction], later: Int, earlier: Int) -> Bool 
       or any _, version in commits[later - 1].after { version == earlier })
 }
 
+// Whether the later edit is the earlier one, or builds on it through any number of others.
+pub spec fn rests_on(commits: [Transaction], later: Int, earlier: Int) -> Bool {
+  decreases later - earlier
+
+  earlier == later or any middle in earlier + 1..=later {
+    rests_on(commits, later, middle) and builds_on(commits, middle, earlier)
+  }
+}
+
 // Returns the numbers of the commits that nothing holds back. A translator's commit is one of them.
 pub fn released(history: History) -> Set<Version> {
   claim every number: Version { result.has(number) == is_ready(history.commits, number) }
@@ -90,6 +99,7 @@ pub fn untranslated(history: History, number: Version) -> List<Passage> {
   }
 
   claim result.is_empty() == is_fully_translated(history.commits, number)
+  claim result.all_distinct(passage => passage)
 
   var missing = List<Passage>()
   for passage, change in history.commits[number - 1].changes {
