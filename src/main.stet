@@ -51,7 +51,7 @@ fn run(folder: Path, command: Command) -> Text {
     }
     :read(pages, when) => views.read(store.load(folder, when.at), pages)
     :drafts(pages, when) => views.drafts(store.load(folder, when.at), pages)
-    :todo(number, only) => views.jobs(store.load(folder), number, only.into)
+    :todo(number, only) => views.json_lines(views.jobs(store.load(folder), number, only.into))
     :blockers(number, when) => views.json_lines(views.held(store.load(folder, when.at), number))
     :log(passage, when) => views.log(store.load(folder, when.at), passage)
   }

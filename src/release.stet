@@ -1,6 +1,6 @@
 // Which edits are public. That's worked out from the history and never stored, so there's no step
 // between a commit and its release for a crash to interrupt.
-import ./history { History, has_text, has_version, is_ascending, is_translated }
+import ./history { History, extends, has_text, has_version, is_ascending, is_translated }
 import ./transaction { Passage, Transaction, Version }
 
 // Whether the commit and everything that it builds on are fully translated.
@@ -162,5 +162,69 @@ pub proof fn stays_ready(commits: [Transaction], next: Transaction, number: Int)
     if is_ready(commits, earlier) { is_ready(longer, earlier) }
   } by {
     stays_ready(commits, next, earlier)
+  }
+}
+
+// Whatever else is committed, an edit is released exactly when the texts that were missing from it
+// and from the edits that it rests on have all been translated. Those are what `todo EDIT` lists.
+pub proof fn missing_texts_release(now: [Transaction], later: [Transaction], number: Version) {
+  require extends(later, now) and number <= now.size
+  claim is_ready(later, number) == every passage: Passage, version: Version {
+    if rests_on(now, number, version) and lacks_translation(now, passage, version) {
+      is_translated(later, passage, version)
+    }
+  }
+
+  prove every version in 1..=number {
+    if is_ready(later, number) and rests_on(now, number, version) { is_ready(later, version) }
+  } by {
+    ready_all_the_way_down(now, later, number, version)
+  }
+
+  ready_from_the_bottom_up(now, later, number, number)
+}
+
+proof fn ready_all_the_way_down(
+  now: [Transaction],
+  later: [Transaction],
+  number: Int,
+  version: Int,
+) {
+  decreases number - version
+  require extends(later, now)
+  claim if is_ready(later, number) and rests_on(now, number, version) { is_ready(later, version) }
+
+  prove every middle in version + 1..=number {
+    if is_ready(later, number) and rests_on(now, number, middle) { is_ready(later, middle) }
+  } by {
+    ready_all_the_way_down(now, later, number, middle)
+  }
+}
+
+proof fn ready_from_the_bottom_up(
+  now: [Transaction],
+  later: [Transaction],
+  number: Version,
+  middle: Version,
+) {
+  decreases middle
+  require extends(later, now) and middle <= number <= now.size
+
+  spec is_done = every passage: Passage, version: Version {
+    if rests_on(now, number, version) and lacks_translation(now, passage, version) {
+      is_translated(later, passage, version)
+    }
+  }
+
+  claim if is_done and rests_on(now, number, middle) { is_ready(later, middle) }
+
+  if not (is_done and rests_on(now, number, middle)) { return }
+  prove is_fully_translated(later, middle)
+  prove every earlier in 1..middle {
+    if builds_on(later, middle, earlier) { is_ready(later, earlier) }
+  } by {
+    prove builds_on(now, middle, earlier)
+    prove rests_on(now, number, earlier)
+    ready_from_the_bottom_up(now, later, number, earlier)
   }
 }

@@ -1,8 +1,8 @@
-// What each command that only reads prints, as lines of JSON.
+// What each command that only reads prints: lines of JSON, or the rows that become them.
 import json { Json }
-import ./blockers { Held }
-import ./history { History, has_text, has_version, matches_source }
-import ./release { is_ready }
+import ./blockers { Held, explains, is_oldest_first }
+import ./history { History, has_text, has_version, is_edit, matches_source }
+import ./release { is_ready, lacks_translation, rests_on }
 import ./snapshot { Pages, is_laid_out, is_newest_ready, is_public, shows }
 import ./store { Record }
 import ./transaction {
@@ -111,31 +111,96 @@ pub fn drafts(history: History, pages: [Text]) -> Text {
 
 // Gives every held edit, or just those that keep one edit from readers.
 pub fn held(history: History, number: Version?) -> List<Held> {
-  wanted = number else return blockers.all(history)
-  is_edit = history.commits.get(wanted - 1) is some(commit) and not commit.changes.is_empty()
-  if not is_edit { fail NotFound.edit_number(wanted) }
-  blockers.of_edit(history, wanted)
-}
+  spec commits = history.commits
+  claim fails == (number is some(wanted) and not is_edit(commits, wanted))
+  claim if succeeds {
+    is_oldest_first(result) and every row in result { explains(history, row) }
+  }
 
-// A Translation with one language left for the translator to fill in.
-data Job { passage: Passage, version: Version, en: Filled? = none, ar: Filled? = none }
-Job is Json
-
-pub fn jobs(history: History, number: Version?, into: Language?) -> Text {
-  var rows = List<Job>()
-  for waiting in held(history, number) {
-    version = waiting.number
-    for passage in waiting.untranslated {
-      change = history.change(passage, version) else panic("an edit's passage has its version")
-      match change.to {
-        :en(text) => if into != :en { rows.push(Job { passage, version, en: text }) }
-        :ar(text) => if into != :ar { rows.push(Job { passage, version, ar: text }) }
-        :removed => panic("a removal needs no translation")
-      }
+  claim if succeeds {
+    every other in 1..=commits.size {
+      (any row in result { row.number == other })
+        == (not is_ready(commits, other) and is_needed_by(commits, number, other))
     }
   }
 
-  json_lines(rows)
+  wanted = number else return blockers.all(history)
+  exists = history.commits.get(wanted - 1) is some(commit) and not commit.changes.is_empty()
+  if not exists { fail NotFound.edit_number(wanted) }
+  blockers.of_edit(history, wanted)
+}
+
+// Whether the edit that was asked about rests on the other. If none was, every edit counts.
+spec fn is_needed_by(commits: [Transaction], number: Version?, other: Int) -> Bool {
+  if number is some(wanted) { rests_on(commits, wanted, other) } else { true }
+}
+
+// A Translation with one language left for the translator to fill in.
+pub data Job { passage: Passage, version: Version, en: Filled? = none, ar: Filled? = none }
+pub Job is Json
+
+pub fn jobs(history: History, number: Version?, into: Language?) -> List<Job> {
+  spec commits = history.commits
+  claim fails == (number is some(wanted) and not is_edit(commits, wanted))
+
+  // No text that the release needs is left out, and no translator is given one that it doesn't.
+  claim if succeeds {
+    every job: Job {
+      result.has(job) == (is_job(commits, job, into) and is_needed_by(commits, number, job.version))
+    }
+  }
+
+  var rows = List<Job>()
+  edits = held(history, number)
+  for index, waiting in edits {
+    invariant every job: Job {
+      rows.has(job)
+        == (is_job(commits, job, into)
+          and any done in edits[..index] { done.number == job.version })
+    }
+
+    add_jobs(edit rows, history, waiting, into)
+  }
+
+  rows
+}
+
+fn add_jobs(edit rows: List<Job>, history: History, waiting: Held, into: Language?) {
+  proved require explains(history, waiting)
+  claim every job: Job {
+    rows.has(job)
+      == ((old rows).has(job)
+        or (is_job(history.commits, job, into) and job.version == waiting.number))
+  }
+
+  version = waiting.number
+  for index, passage in waiting.untranslated {
+    invariant every job: Job {
+      rows.has(job)
+        == ((old rows).has(job)
+          or (is_job(history.commits, job, into)
+            and job.version == version
+            and waiting.untranslated[..index].has(job.passage)))
+    }
+
+    change = history.change(passage, version) else panic("an edit's passage has its version")
+    match change.to {
+      :en(text) => if into != :en { rows.push(Job { passage, version, en: text }) }
+      :ar(text) => if into != :ar { rows.push(Job { passage, version, ar: text }) }
+      :removed => panic("a removal needs no translation")
+    }
+  }
+}
+
+// Whether the job has the text of a version that lacks a translation into the language, if one is
+// given, and has nothing in its other language.
+spec fn is_job(commits: [Transaction], job: Job, into: Language?) -> Bool {
+  lacks_translation(commits, job.passage, job.version)
+    and match commits[job.version - 1].changes[job.passage].to {
+      :en(text) => job.en == text and job.ar is none and (into else :ar) == :ar
+      :ar(text) => job.ar == text and job.en is none and (into else :en) == :en
+      :removed => false
+    }
 }
 
 // Gives every commit, or those that change or translate one passage.

@@ -138,9 +138,11 @@ test "receipts, pages, jobs and blockers agree with the model after every commit
     expect receipt.released.map(number => Int(number))
       == public.filter(number => not was_public.has(number))
     expect read(history, []) == model.reading()
-    expect jobs(history, none, none) == job_lines(model.cells.filter(cell => cell.is_waiting()))
+    expect json_lines(jobs(history, none, none))
+      == job_lines(model.cells.filter(cell => cell.is_waiting()))
     for number in model.edits() {
-      expect jobs(history, Version.of(number), none) == job_lines(model.waiting_for(number))
+      expect json_lines(jobs(history, Version.of(number), none))
+        == job_lines(model.waiting_for(number))
       expect held(history, Version.of(number)).map(blocker => Int(blocker.number))
         == model.ancestry(number).keys().filter(other => not public.has(other)).sorted()
     }
