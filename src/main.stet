@@ -50,7 +50,7 @@ fn run(folder: Path, command: Command) -> Text {
       views.json_lines([store.update(folder, (edit history) => batch.commit(edit history, lines))])
     }
     :read(pages, when) => views.read(store.load(folder, when.at), pages)
-    :drafts(pages, when) => views.drafts(store.load(folder, when.at), pages)
+    :drafts(pages, when) => views.json_lines(views.drafts(store.load(folder, when.at), pages))
     :todo(number, only) => views.json_lines(views.jobs(store.load(folder), number, only.into))
     :blockers(number, when) => views.json_lines(views.held(store.load(folder, when.at), number))
     :log(passage, when) => views.log(store.load(folder, when.at), passage)

@@ -1,7 +1,7 @@
 // What each command that only reads prints: lines of JSON, or the rows that become them.
 import json { Json }
 import ./blockers { Held, explains, is_oldest_first }
-import ./history { History, has_text, has_version, is_edit, matches_source }
+import ./history { History, has_text, has_version, is_edit, is_latest, matches_source }
 import ./release { is_ready, lacks_translation, rests_on }
 import ./snapshot { Pages, is_laid_out, is_newest_ready, is_public, shows }
 import ./store { Record }
@@ -86,18 +86,35 @@ spec fn is_up_to(commits: [Transaction], pages: Pages, passage: Passage, version
     }
 }
 
-data Draft { passage: Passage, version: Version, content: Content, released: Bool }
-Draft is Json
+pub data Draft { passage: Passage, version: Version, content: Content, released: Bool }
+pub Draft is Json
 
 // Gives each passage's latest version, which is the base for the next change to it. That's why
 // removed passages are included.
-pub fn drafts(history: History, pages: [Text]) -> Text {
+pub fn drafts(history: History, pages: [Text]) -> List<Draft> {
+  spec commits = history.commits
+  claim every row: Draft {
+    result.has(row) == (is_draft(commits, row) and is_asked_for(pages, row.passage))
+  }
+
   wanted = Set.of(pages)
   ready = release.released(history)
   var rows = List<Draft>()
   for index, commit in history.commits {
+    invariant every row: Draft {
+      rows.has(row)
+        == (is_draft(commits, row) and is_asked_for(pages, row.passage) and row.version <= index)
+    }
+
     version: Version = index + 1
     for passage, change in commit.changes {
+      invariant every row: Draft {
+        rows.has(row)
+          == (is_draft(commits, row)
+            and is_asked_for(pages, row.passage)
+            and (row.version <= index or (row.version == version and not _rest.has(row.passage))))
+      }
+
       is_wanted = wanted.is_empty() or wanted.has(page_of(passage))
       if is_wanted and history.latest(passage) == version {
         rows.push(Draft { passage, version, content: change.to, released: ready.has(version) })
@@ -106,7 +123,14 @@ pub fn drafts(history: History, pages: [Text]) -> Text {
   }
 
   rows.sort_by(row => (page_of(row.passage), row.passage[..]))
-  json_lines(rows)
+  rows
+}
+
+// Whether the row has its passage's latest version, with that version's own content and state.
+spec fn is_draft(commits: [Transaction], row: Draft) -> Bool {
+  is_latest(commits, commits.size, row.passage, row.version)
+    and row.content == commits[row.version - 1].changes[row.passage].to
+    and row.released == is_ready(commits, row.version)
 }
 
 // Gives every held edit, or just those that keep one edit from readers.
