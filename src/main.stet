@@ -8,6 +8,11 @@ import ./store
 import ./transaction { Language, Passage, Version }
 import ./views
 
+// Whatever commands are added, the store has no other way in, and no part of a refused batch is
+// saved.
+claim never uses files except [store.create, store.update, store.load]
+claim before store.append(_, _, _) { batch.commit returned _ and batch.commit never failed }
+
 // Keeps pages in Arabic and English, and gives readers only what agrees in both.
 data Options { store: cli.File, command: Command }
 
@@ -39,6 +44,10 @@ table Outcome | exit_code: u8 {
 }
 
 fn run(folder: Path, command: Command) -> Text {
+  // Only `init` and `commit` write.
+  claim if command is not :init { store.create never called }
+  claim if command is not :commit { store.update never called }
+
   match command {
     :init => {
       store.create(folder)

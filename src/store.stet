@@ -9,7 +9,7 @@
 import crc
 import io
 import json { Json }
-import ./history { History }
+import ./history { History, extends }
 import ./transaction { Transaction, Version }
 
 data Head { commits: Size, bytes: Size }
@@ -34,6 +34,11 @@ pub fn create(folder: Path) {
 
 // Returns the history as it was just after commit `at`, or all of it.
 pub fn load(folder: Path, at: Size? = none) -> History {
+  claim never uses files except [files.read, io.sync]
+  claim if succeeds {
+    last read_head returned head and result.commits.size == (at else head.commits)
+  }
+
   head = read_head(folder)
   count = at else head.commits
   if count > head.commits { fail NoSuchCommit { number: count, last: head.commits } }
@@ -45,6 +50,24 @@ pub fn update<T: Owned, E>(folder: Path, change: fn(edit History) -> T fails E) 
   // A head never covers bytes that a power cut could lose, and success means that it's saved.
   claim before save_head(_, _) { append returned _ }
   claim if succeeds { save_head returned _ }
+
+  // A writer waits for its turn before it looks at the store.
+  claim before read_head(_) { io.lock returned _ }
+
+  // What's saved begins with all that was there, and the new head covers all of it.
+  claim before append(_, from, now) {
+    last read_head returned found
+      and from == found
+      and last replay returned was
+      and was.commits.size == from.commits
+      and extends(now.commits, was.commits)
+  }
+
+  claim before save_head(_, saved) {
+    last append(_, _, now) returned size
+      and saved.commits == now.commits.size
+      and saved.bytes == size
+  }
 
   _lock = io.lock("{folder}/") catch io.Error { reason: :missing, .. } { fail Problem.not_a_store }
   head = read_head(folder)
@@ -58,6 +81,10 @@ pub fn update<T: Owned, E>(folder: Path, change: fn(edit History) -> T fails E) 
 // Writes the commits that `head` doesn't cover yet, and returns the file's new size.
 fn append(folder: Path, head: Head, history: History) -> Size {
   claim if succeeds { io.Appender.sync returned _ }
+  claim before io.Appender.add(_, _) { io.Appender.sync never called }
+
+  // Only what no head covers is ever cut off.
+  claim before io.Appender.cut_to(_, size) { size == head.bytes }
 
   var lines = ""
   for index in head.commits..history.size() {
@@ -78,6 +105,9 @@ fn save_head(folder: Path, head: Head) {
 }
 
 fn read_head(folder: Path) -> Head {
+  claim if succeeds { io.sync returned _ }
+  claim before io.sync(_) { io.read returned _ }
+
   line = io.read("{folder}/head") catch io.Error { reason: :missing, .. } {
     fail why_headless(folder)
   }
@@ -100,6 +130,8 @@ fn why_headless(folder: Path) -> Problem {
 
 // Reads the first `count` commits, and puts each through the same rules as a new one.
 fn replay(folder: Path, head: Head, count: Size) -> History {
+  claim if succeeds { result.commits.size == count }
+
   var history = History(), log = io.open("{folder}/history").into_reader(max_bytes: head.bytes)
   for number in 1..=count {
     damage = Problem.bad_commit(number)
