@@ -1,0 +1,274 @@
+// A slow model of the command, written from the spec. It shares no code with the program: it keeps
+// its own transactions, searches them afresh for each answer, and writes its JSON by hand.
+import server/scenarios { CommandResult }
+
+// These are in the order that readers get them, which isn't that of their whole names.
+pub table Slot | passage: Str      | page: Str {
+  cabin        | "bags/cabin/size" | "bags"
+  fee          | "bags/fee"        | "bags"
+  size         | "bags/size"       | "bags"
+  extra        | "bags-extra/fee"  | "bags-extra"
+  pay          | "desk/pay"        | "desk"
+  exit         | "مقاعد/مخرج"      | "مقاعد"
+}
+
+pub type Kind = en | ar | removed
+
+// A base of 0 stands for none.
+pub data Write { slot: Slot, base: Int, kind: Kind, text: Text }
+pub data Pair { slot: Slot, version: Int, en: Text, ar: Text }
+
+pub data Commit {
+  author: Text,
+  writes: List<Write> = [],
+  after: List<(Slot, Int)> = [],
+  pairs: List<Pair> = [],
+}
+
+// One version of one passage.
+pub data Cell { version: Int, write: Write }
+
+pub data Model { commits: List<Commit> = [] }
+
+fn label(slot: Slot, version: Int) -> Text {
+  "\"passage\":\"{slot.passage}\",\"version\":{version}"
+}
+
+fn object(fields: [Text]) -> Text { "\{{fields.join(",")}}" }
+fn array(items: [Text]) -> Text { "[{items.join(",")}]" }
+fn numbers(items: [Int]) -> Text { array(items.map(number => "{number}")) }
+
+fn Write.field(self) -> Text { "\"{@kind.name}\":\"{@text}\"" }
+
+fn Write.content(self) -> Text {
+  if @kind == :removed { `"removed"` } else { object([@field()]) }
+}
+
+fn Write.json(self) -> Text {
+  base: Text = if @base == 0 { "" } else { "\"base\":{@base}," }
+  "\"{@slot.passage}\":\{{base}\"to\":{@content()}}"
+}
+
+fn Pair.json(self) -> Text {
+  "\{{label(@slot, @version)},\"en\":\"{@en}\",\"ar\":\"{@ar}\"}"
+}
+
+pub fn Commit.json(self) -> Text {
+  object([
+    "\"author\":\"{@author}\"",
+    "\"changes\":{object(@writes.map(write => write.json()))}",
+    "\"after\":{object(@after.map(((slot, version)) => "\"{slot.passage}\":{version}"))}",
+    "\"translations\":{array(@pairs.map(pair => pair.json()))}",
+  ])
+}
+
+// The order of a JSON object's keys doesn't count.
+fn Commit.in_order(self) -> Commit {
+  Commit {
+    ..self,
+    writes: @writes.sorted_by(write => Int(write.slot)),
+    after: @after.sorted_by(((slot, _)) => Int(slot)),
+  }
+}
+
+pub fn prints(lines: [Text]) -> CommandResult {
+  CommandResult { stdout: lines.map(line => "{line}\n").join("") }
+}
+
+pub fn refuses(message: Str) -> CommandResult {
+  CommandResult { exit_code: 1, stderr: "tandem: {message}\n" }
+}
+
+// Returns every version of every passage, oldest first.
+fn Model.cells(self) -> List<Cell> {
+  var cells = List<Cell>()
+  for index, commit in @commits {
+    for write in commit.in_order().writes { cells.push(Cell { version: index + 1, write }) }
+  }
+
+  cells
+}
+
+pub fn Model.versions(self, slot: Slot) -> List<Cell> {
+  @cells().filter(cell => cell.write.slot == slot)
+}
+
+fn Model.pair(self, slot: Slot, version: Int) -> Pair? {
+  for commit in @commits {
+    for pair in commit.pairs {
+      if pair.slot == slot and pair.version == version { return pair }
+    }
+  }
+
+  none
+}
+
+pub fn Model.waiting(self) -> List<Cell> {
+  @cells().filter(cell => {
+    cell.write.kind != :removed and @pair(cell.write.slot, cell.version) is none
+  })
+}
+
+pub fn Model.edits(self) -> List<Int> { Set.of(@cells().map(cell => cell.version)).keys() }
+
+// Returns the edit, and all that it builds on.
+fn Model.ancestry(self, version: Int) -> Set<Int> {
+  cells = @cells()
+  var found = Set.of([version])
+  for cell in reverse cells {
+    if not found.has(cell.version) { continue }
+    for (_, relied_on) in @commits[cell.version - 1].after { _ = found.add(relied_on) }
+    for older in cells {
+      if older.write.slot == cell.write.slot and older.version < cell.version {
+        _ = found.add(older.version)
+      }
+    }
+  }
+
+  found
+}
+
+fn Model.public_edits(self) -> List<Int> {
+  unfinished = Set.of(@waiting().map(cell => cell.version))
+  @edits().filter(version => not @ancestry(version).has_any(unfinished))
+}
+
+fn Model.refusal(self, commit: Commit) -> Text? {
+  for write in commit.writes {
+    passage = write.slot.passage
+    latest = @versions(write.slot).last()
+    if write.base != (latest?.version else 0) {
+      cell = latest else return "{passage} is new, so it can't have a base"
+      return "the base of {passage} must be its latest version, {cell.version}"
+    }
+
+    if write.kind == :removed and (latest?.write.kind else :removed) == :removed {
+      return "{passage} isn't there to remove"
+    }
+  }
+
+  for (slot, version) in commit.after {
+    if not @versions(slot).any(cell => cell.version == version) {
+      return "{slot.passage} has no version {version}"
+    }
+  }
+
+  for index, pair in commit.pairs {
+    Pair { slot, version, en, ar } = pair
+    versions = @versions(slot)
+    cell = versions.first_where(cell => cell.version == version)
+      else return "{slot.passage} has no version {version}"
+    if not [(Kind.en, en), (Kind.ar, ar)].has((cell.write.kind, cell.write.text)) {
+      return "that isn't the text of version {version} of {slot.passage}"
+    }
+
+    is_twice = commit.pairs[..index].any(other => other.slot == slot and other.version == version)
+    if is_twice or @pair(slot, version) is not none {
+      return "version {version} of {slot.passage} is already translated"
+    }
+  }
+
+  none
+}
+
+fn Model.number_of(self, commit: Commit) -> Int? {
+  1 + try @commits.find_where(earlier => earlier.in_order() == commit.in_order())
+}
+
+pub fn Model.commit(edit self, lines: [Commit]) -> CommandResult {
+  var next = copy self, given = List<Int>()
+  for index, line in lines {
+    if next.number_of(line) is none {
+      if next.refusal(line) is some(reason) { return refuses("line {index + 1}: {reason}") }
+      next.commits.push(line)
+    }
+
+    given.push(next.number_of(line) else panic("it has been committed"))
+  }
+
+  was_public = @public_edits()
+  self = next
+  released = @public_edits().filter(number => not was_public.has(number))
+  prints(["\{\"commits\":{numbers(given)},\"released\":{numbers(released)}}"])
+}
+
+pub fn Model.read(self, names: [Text]) -> CommandResult {
+  public = @public_edits()
+  var pages = Map<Text, List<Text>>()
+  for slot in Slot.all {
+    cell = @versions(slot).filter(cell => public.has(cell.version)).last() else continue
+    if cell.write.kind == :removed { continue }
+    pair = @pair(slot, cell.version) else panic("a public version is translated")
+    pages.get_or_insert(slot.page, []).push(pair.json())
+  }
+
+  for name in names {
+    if not pages.has(name) { return refuses("no page named {name} is public") }
+  }
+
+  pages.retain((name, _) => names.is_empty() or names.has(name))
+  shown = object(pages.map((name, pairs) => "\"{name}\":{array(pairs)}"))
+  prints(["\{\"snapshot\":{@commits.size},\"pages\":{shown}}"])
+}
+
+pub fn Model.drafts(self, names: [Text]) -> CommandResult {
+  public = @public_edits()
+  var rows = List<Text>()
+  for slot in Slot.all.filter(slot => names.is_empty() or names.has(slot.page)) {
+    cell = @versions(slot).last() else continue
+    rows.push(object([
+      label(slot, cell.version),
+      "\"content\":{cell.write.content()}",
+      "\"released\":{public.has(cell.version)}",
+    ]))
+  }
+
+  prints(rows)
+}
+
+// Returns the edits that a command about this number is concerned with, or none if it isn't one.
+fn Model.scope(self, number: Int?) -> List<Int>? {
+  wanted = number else return @edits()
+  if @edits().has(wanted) { @ancestry(wanted).keys().sorted() } else { none }
+}
+
+// An edit's missing texts are in order of their whole names.
+fn Model.gaps(self, version: Int) -> List<Cell> {
+  @waiting().filter(cell => cell.version == version).sorted_by(cell => cell.write.slot.passage)
+}
+
+pub fn Model.todo(self, number: Int?, into: Kind?) -> CommandResult {
+  edits = @scope(number) else return refuses("there's no edit {number else 0}")
+  cells = edits.flat_map(version => @gaps(version)).filter(cell => cell.write.kind != into)
+  prints(cells.map(cell => object([label(cell.write.slot, cell.version), cell.write.field()])))
+}
+
+pub fn Model.blockers(self, number: Int?) -> CommandResult {
+  edits = @scope(number) else return refuses("there's no edit {number else 0}")
+  public = @public_edits()
+  held = edits.filter(version => not public.has(version))
+  prints(held.map(version => {
+    commit = @commits[version - 1]
+    waits_for = held.filter(other => {
+      commit.writes.any(write => write.base == other) or commit.after.any(named => named.1 == other)
+    })
+
+    object([
+      "\"edit\":{version}",
+      "\"author\":\"{commit.author}\"",
+      "\"untranslated\":{array(@gaps(version).map(cell => "\"{cell.write.slot.passage}\""))}",
+      "\"waits_for\":{numbers(waits_for)}",
+    ])
+  }))
+}
+
+pub fn Model.log(self, slot: Slot?) -> CommandResult {
+  var rows = List<Text>()
+  for index, commit in @commits {
+    touched = commit.writes.map(write => write.slot) + commit.pairs.map(pair => pair.slot)
+    if slot is some(wanted) and not touched.has(wanted) { continue }
+    rows.push("\{\"number\":{index + 1},\"transaction\":{commit.json()}}")
+  }
+
+  prints(rows)
+}

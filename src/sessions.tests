@@ -1,0 +1,161 @@
+// Runs the real main beside the model, on generated sessions of good, repeated and spoiled commits.
+import server/scenarios { CommandResult, run_command }
+import ./main
+import ./model { Commit, Kind, Model, Pair, Slot, Write }
+
+// A u8 picks one of the things that there are at that point: a version, a waiting text or a commit.
+type Step =
+  | change(first: (Slot, Kind), others: Few<(Slot, Kind)>, after: Few<(Slot, u8)>)
+  | translate(first: u8, others: Few<u8>)
+  | translate_all_but(u8?)
+  | repeat(u8)
+  | spoil(Step, Flaw)
+
+// Most of these get a transaction refused, but that's for the model to say.
+type Flaw =
+  | other_author
+  | other_text
+  | older_version
+  | newer_version
+  | removal
+  | unknown_after(Slot)
+  | swapped_languages
+  | pair_twice
+  | reversed
+
+type Few<T> = List<T> where it.size <= 2
+type Batch = List<Step> where 1 <= it.size <= 3
+type Session = List<Batch> where it.size <= 24
+
+fn pick<T: Copy>(items: [T], choice: u8) -> T? {
+  if items.is_empty() { none } else { items[Int(choice) % items.size] }
+}
+
+// Every text names its language, passage and version, so no two can be mistaken for each other.
+fn text_for(kind: Kind, slot: Slot, version: Int) -> Text {
+  if kind == :removed { "" } else { "{kind.name} {slot.name} {version}" }
+}
+
+// Returns the step's transaction, or none if there's nothing for it to do.
+fn transaction_for(model: Model, step: Step) -> Commit? {
+  waiting = model.waiting().map(cell => (cell.write.slot, cell.version))
+  match step {
+    :change(first, others, after) => editing(model, [first] + others, after)
+    :translate(first, others) =>
+      translating(([first] + others).filter_map(choice => pick(waiting, choice)))
+    :translate_all_but(choice) => {
+      left_out = if choice is some(number) { pick(waiting, number) } else { none }
+      translating(waiting.filter(version => version != left_out))
+    }
+    :repeat(choice) => pick(model.commits, choice)
+    :spoil(inner, flaw) => spoiled(try transaction_for(model, inner), flaw)
+  }
+}
+
+fn editing(model: Model, wanted: [(Slot, Kind)], after: [(Slot, u8)]) -> Commit? {
+  var commit = Commit { author: "mona" }
+  for slot, kind in Map.of_pairs(wanted) {
+    latest = model.versions(slot).last()
+    if kind == :removed and (latest?.write.kind else :removed) == :removed { continue }
+    text = text_for(kind, slot, model.commits.size + 1)
+    commit.writes.push(Write { slot, base: latest?.version else 0, kind, text })
+  }
+
+  for slot, choice in Map.of_pairs(after) {
+    if pick(model.versions(slot), choice) is some(cell) { commit.after.push((slot, cell.version)) }
+  }
+
+  if commit.writes.is_empty() { none } else { commit }
+}
+
+fn translating(versions: [(Slot, Int)]) -> Commit? {
+  if versions.is_empty() { return none }
+  pairs = Set.of(versions).map(((slot, version)) => Pair {
+    slot,
+    version,
+    en: text_for(:en, slot, version),
+    ar: text_for(:ar, slot, version),
+  })
+
+  Commit { author: "omar", pairs }
+}
+
+// Flaws go in the last item, so that a check which stops at the first would miss them.
+fn spoiled(take commit: Commit, flaw: Flaw) -> Commit {
+  if flaw == :other_author { commit.author.add(" again") }
+  if flaw == :reversed {
+    commit.writes.reverse()
+    commit.after.reverse()
+    commit.pairs.reverse()
+  }
+
+  if commit.writes.pop() is some(write) {
+    commit.writes.push(match flaw {
+      :other_text => Write { ..write, kind: :en, text: "{write.text}!" }
+      :older_version => Write { ..write, base: max(write.base - 1, 0) }
+      :newer_version => Write { ..write, base: write.base + 1 }
+      :removal => Write { ..write, kind: :removed, text: "" }
+      else => write
+    })
+
+    if flaw is :unknown_after(slot) { commit.after = [(slot, write.base + 1)] }
+  }
+
+  if commit.pairs.pop() is some(pair) {
+    if flaw == :pair_twice { commit.pairs.push(pair) }
+    commit.pairs.push(match flaw {
+      :other_text => Pair { ..pair, ar: "{pair.ar}!" }
+      :older_version => Pair { ..pair, version: max(pair.version - 1, 1) }
+      :newer_version => Pair { ..pair, version: pair.version + 1 }
+      :swapped_languages => Pair { ..pair, en: pair.ar, ar: pair.en }
+      else => pair
+    })
+  }
+
+  commit
+}
+
+// Each line is written as if those before it had been committed.
+fn lines_for(take model: Model, batch: Batch) -> List<Commit> {
+  var lines = List<Commit>()
+  for step in batch {
+    line = transaction_for(model, step) else continue
+    _ = model.commit([line])
+    lines.push(line)
+  }
+
+  lines
+}
+
+fn send(edit model: Model, lines: [Commit]) {
+  if lines.is_empty() { return }
+  input = lines.map(line => line.json()).join("\n")
+  expect run_command("s commit", input: input) == model.commit(lines)
+}
+
+fn expect_releases(model: Model) {
+  expect run_command("s read") == model.read([])
+  expect run_command("s todo") == model.todo(none, none)
+  expect run_command("s blockers") == model.blockers(none)
+  for number in 1..=model.commits.size + 1 {
+    expect run_command("s todo {number}") == model.todo(number, none)
+    expect run_command("s blockers {number}") == model.blockers(number)
+  }
+}
+
+test "receipts, refusals, pages, jobs and blockers agree with the model after every batch" (
+  session: Session,
+) with scenarios {
+  scenarios.run(main.main, autostart: false, () => {
+    expect run_command("s init") == CommandResult {}
+    var model = Model {}
+    for batch in session {
+      send(edit model, lines_for(model, batch))
+      expect_releases(model)
+    }
+
+    // Sending everything again changes nothing.
+    send(edit model, copy model.commits)
+    expect_releases(model)
+  })
+}
