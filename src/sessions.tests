@@ -1,7 +1,7 @@
 // Runs the real main beside the model, on generated sessions of good, repeated and spoiled commits.
 import server/scenarios { CommandResult, run_command }
 import ./main
-import ./model { Commit, Kind, Model, Pair, Slot, Write }
+import ./model { Commit, Kind, Model, Pair, Slot, Write, refuses }
 
 // A u8 picks one of the things that there are at that point: a version, a waiting text or a commit.
 type Step =
@@ -26,6 +26,7 @@ type Flaw =
 type Few<T> = List<T> where it.size <= 2
 type Batch = List<Step> where 1 <= it.size <= 3
 type Session = List<Batch> where it.size <= 24
+type Steps = List<Step> where it.size <= 24
 
 fn pick<T: Copy>(items: [T], choice: u8) -> T? {
   if items.is_empty() { none } else { items[Int(choice) % items.size] }
@@ -157,5 +158,69 @@ test "receipts, refusals, pages, jobs and blockers agree with the model after ev
     // Sending everything again changes nothing.
     send(edit model, copy model.commits)
     expect_releases(model)
+  })
+}
+
+// A page that's named twice is still given once, and "seats" is a page that never exists.
+fn page_choices() -> List<List<Text>> {
+  [[], ["bags"], ["bags-extra"], ["مقاعد"], ["desk", "bags", "desk"], ["bags", "seats"]]
+}
+
+// `at` is the option that asks for the model's point in the history, or else is empty.
+fn expect_views(model: Model, at: Str) {
+  for names in page_choices() {
+    expect run_command("s read {names.join(" ")} {at}") == model.read(names)
+    expect run_command("s drafts {names.join(" ")} {at}") == model.drafts(names)
+  }
+
+  expect run_command("s log {at}") == model.log(none)
+  for slot in Slot.all {
+    expect run_command("s log {slot.passage} {at}") == model.log(slot)
+  }
+
+  expect run_command("s blockers {at}") == model.blockers(none)
+  if model.edits().last() is some(number) {
+    expect run_command("s blockers {number} {at}") == model.blockers(number)
+  }
+}
+
+// With one line in each command, there's a moment just after every commit at which to read.
+test "--at gives what was shown just after that commit, whatever has happened since" (steps: Steps)
+    with scenarios {
+  scenarios.run(main.main, autostart: false, () => {
+    expect run_command("s init") == CommandResult {}
+    var model = Model {}, shown: List<CommandResult> = [run_command("s read")]
+    for step in steps {
+      send(edit model, lines_for(model, [step]))
+      if model.commits.size == shown.size { shown.push(run_command("s read")) }
+    }
+
+    for count, reading in shown {
+      expect run_command("s read --at {count}") == reading
+      expect_views(Model { commits: model.commits[..count] }, "--at {count}")
+    }
+
+    last = model.commits.size
+    for command in ["read", "drafts", "blockers", "log"] {
+      expect run_command("s {command} --at {last + 1}")
+        == refuses("there's no commit {last + 1}: the store has {last}")
+    }
+  })
+}
+
+test "named pages, drafts, the log and one language's jobs agree with the model" (session: Session)
+    with scenarios {
+  scenarios.run(main.main, autostart: false, () => {
+    expect run_command("s init") == CommandResult {}
+    var model = Model {}
+    for batch in session {
+      send(edit model, lines_for(model, batch))
+      expect_views(model, "")
+      for into in [Kind.en, :ar] {
+        expect run_command("s todo --into {into.name}") == model.todo(none, into)
+        number = model.edits().last() else continue
+        expect run_command("s todo {number} --into {into.name}") == model.todo(number, into)
+      }
+    }
   })
 }
