@@ -78,3 +78,78 @@ test "a store that lost its head isn't started afresh" {
   expect create("s") fails Problem.bad_head
   expect io.read("s/history").size > 0
 }
+
+fn line_of(number: Version, transaction: Transaction) -> Text {
+  seal(json.encode(Record { number, transaction }))
+}
+
+// Writes a store whose checksums are all right, whatever its lines say.
+fn forge(lines: [Text], commits: Size) {
+  io.make_folders("s")
+  history = lines.join("")
+  io.save("s/history", history)
+  save_head("s", Head { commits, bytes: history.size })
+}
+
+test "a line with a good checksum still has to be the next commit, and keep the rules" {
+  [written, translated] = first_commits() else panic("there are two")
+  forge([line_of(1, written), line_of(2, translated)], 2)
+  expect load("s").commits == first_commits()
+
+  forge(
+    [
+      line_of(1, written),
+      each(
+        line_of(1, translated),
+        line_of(3, translated),
+        line_of(2, written),
+        line_of(2, editing([("bags/fee", 0, :en("Ten"))])),
+        line_of(2, translating([("bags/fee", 1, "Ten", "عشرة")])),
+        seal(json.encode(Record { number: 2, transaction: translated }).replace("مجانا", " ")),
+        seal("not JSON"),
+      ),
+    ],
+    2,
+  )
+  expect load("s") fails Problem.bad_commit(2)
+  expect add([next_commit()]) fails Problem.bad_commit(2)
+  expect load("s", at: 1).commits == [written]
+}
+
+test "a head with a good checksum still has to agree with the history" {
+  [written, translated] = first_commits() else panic("there are two")
+  count = each(0, 1, 3)
+  forge([line_of(1, written), line_of(2, translated)], count)
+  expect load("s") fails Problem.bad_commit(_)
+  expect add([next_commit()]) fails Problem.bad_commit(_)
+
+  io.save("s/head", seal(`{"commits":2}`))
+  expect load("s") fails Problem.bad_head
+}
+
+test "a store that lost its history isn't taken for an empty one" {
+  fill()
+  io.remove("s/history")
+  create("s")
+  expect load("s") fails io.Error { reason: :missing, .. }
+  expect add(first_commits()) fails io.Error { reason: :missing, .. }
+  expect not io.exists("s/history")
+}
+
+// The first release wrote these. The other tests read only what the same code has just written.
+const saved_head = `b5c21e18 {"commits":3,"bytes":471}`
+
+const saved_lines: List<Text> = [
+  `40c57753 {"number":1,"transaction":{"author":"mona","changes":{"bags/fee":{"to":{"en":"Free\n"}}},"after":{},"translations":[]}}`,
+  `35b3418a {"number":2,"transaction":{"author":"omar","changes":{},"after":{},"translations":[{"passage":"bags/fee","version":1,"en":"Free\n","ar":"مجانا"}]}}`,
+  `31a8fb11 {"number":3,"transaction":{"author":"mona","changes":{"bags/fee":{"base":1,"to":"removed"},"desk/pay":{"to":{"ar":"ادفع"}}},"after":{"bags/fee":1},"translations":[]}}`,
+]
+
+test "a store from the first release is still read" {
+  io.make_folders("s")
+  io.save("s/head", "{saved_head}\n")
+  io.save("s/history", saved_lines.join("\n") + "\n")
+  third =
+    editing([("bags/fee", 1, :removed), ("desk/pay", 0, :ar("ادفع"))], after: [("bags/fee", 1)])
+  expect load("s").commits == first_commits() + [third]
+}
