@@ -204,3 +204,28 @@ test "of three editors who read the same version, one wins" with scenarios {
     expect run_command("s drafts bags").stdout.contains("Fee {winner}")
   })
 }
+
+test "of translators who race to finish an edit, none is overwritten and one is told of its release"
+    with scenarios {
+  rival_pay = translate_pay.replace("Pay", "Settle")
+  with_store([write_fee], () => {
+    lines: List<Text> = [translate_fee, translate_pay, rival_pay]
+    results = simulate(only: [], () => tasks.map_index(3, index => commit([lines[index]])))
+
+    late = complains(1, "line 1: version 1 of desk/pay is already translated")
+    expect results.count(result => result == prints([`{"commits":[2],"released":[]}`])) == 1
+    expect results.count(result => result == prints([`{"commits":[3],"released":[1]}`])) == 1
+    expect results[1] == late or results[2] == late
+
+    desk = desk_page.replace("Pay", if results[1] == late { "Settle" } else { "Pay" })
+    expect run_command("s read") == reading(3, [bags_page, desk])
+  })
+}
+
+test "a transaction that races its own repeat is committed once" with scenarios {
+  with_store([write_fee], () => {
+    results = simulate(only: [], () => tasks.map_index(3, _ => commit([raise_fee])))
+    expect results.all(result => result == prints([`{"commits":[2],"released":[]}`]))
+    expect run_command("s read") == reading(2, [])
+  })
+}
