@@ -119,6 +119,18 @@ pub fn of_edit(history: History, number: Version) -> List<Held> {
     }
   }
 
+  // An edit with a held parent is held itself, so the pass has met it.
+  prove every child: Version, parent: Version {
+    if child <= commits.size
+        and is_parent(commits[child - 1], parent)
+        and not is_ready(commits, parent) {
+      any held in edits { held.number == child and held.waits_for.has(parent) }
+    }
+  } by {
+    prove builds_on(commits, child, parent)
+    prove not is_ready(commits, child)
+  }
+
   prove is_closed(commits, needed)
   prove every earlier: Version {
     if rests_on(commits, number, earlier) and not is_ready(commits, earlier) { needed.has(earlier) }

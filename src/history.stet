@@ -117,6 +117,8 @@ pub spec fn is_translated(commits: [Transaction], passage: Passage, version: Int
 }
 
 fn key_of(translation: Translation) -> (Passage, Version) {
+  claim result.0 == translation.passage and result.1 == translation.version
+
   (translation.passage, translation.version)
 }
 
@@ -130,7 +132,11 @@ pub type Refusal =
 pub fn History.new() -> History { History {} }
 
 // Returns the number of the last commit, or 0 if there's none.
-pub fn History.size(self) -> Size { @commits.size }
+pub fn History.size(self) -> Size {
+  claim result == @commits.size
+
+  @commits.size
+}
 
 pub fn History.latest(self, passage: Passage) -> Version? {
   claim is_latest(@commits, @commits.size, passage, result)
