@@ -24,6 +24,9 @@ pub data NoSuchCommit { number: Int, last: Size }
 
 // Makes an empty store, unless the folder already has one.
 pub fn create(folder: Path) {
+  claim before io.save(_, _, _) { read_head failed Problem.not_a_store }
+  claim before read_head(_) { io.lock returned _ }
+
   io.make_folders(folder)
   _lock = io.lock("{folder}/")
   _ = read_head(folder) catch Problem.not_a_store {
