@@ -45,8 +45,6 @@ pub fn released(history: History) -> Set<Version> {
       ready.has(number) == (number <= index and is_ready(history.commits, number))
     }
 
-    invariant is_ascending(ready.keys())
-
     if can_release(history, index + 1, ready) { _ = ready.add(index + 1) }
   }
 
@@ -219,12 +217,9 @@ proof fn ready_from_the_bottom_up(
   claim if is_done and rests_on(now, number, middle) { is_ready(later, middle) }
 
   if not (is_done and rests_on(now, number, middle)) { return }
-  prove is_fully_translated(later, middle)
   prove every earlier in 1..middle {
     if builds_on(later, middle, earlier) { is_ready(later, earlier) }
   } by {
-    prove builds_on(now, middle, earlier)
-    prove rests_on(now, number, earlier)
     ready_from_the_bottom_up(now, later, number, earlier)
   }
 }
