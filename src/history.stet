@@ -163,6 +163,8 @@ pub fn History.translation(self, passage: Passage, version: Version) -> read Tra
 }
 
 fn History.change_refusal(self, passage: Passage, change: Change) -> Refusal? {
+  claim (result is none) == may_change(@commits, passage, change)
+
   latest = @latest(passage)
   if change.base != latest { return :stale_base(passage, latest) }
 
@@ -209,16 +211,18 @@ spec fn are_distinct(translations: [Translation]) -> Bool {
 
 // Whether the transaction may come next after these commits.
 pub spec fn is_allowed(commits: [Transaction], transaction: Transaction) -> Bool {
-  (every passage, change in transaction.changes {
-    is_latest(commits, commits.size, passage, change.base)
-      and (change.to is not :removed or has_text(commits, passage, change.base else 0))
-  })
+  (every passage, change in transaction.changes { may_change(commits, passage, change) })
     and (every passage, version in transaction.after { has_version(commits, passage, version) })
     and are_distinct(transaction.translations)
     and every translation in transaction.translations {
       matches_source(commits, translation)
         and not is_translated(commits, translation.passage, translation.version)
     }
+}
+
+pub spec fn may_change(commits: [Transaction], passage: Passage, change: Change) -> Bool {
+  is_latest(commits, commits.size, passage, change.base)
+    and (change.to is not :removed or has_text(commits, passage, change.base else 0))
 }
 
 pub spec fn has_text(commits: [Transaction], passage: Passage, version: Int) -> Bool {
