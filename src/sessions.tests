@@ -3,9 +3,10 @@ import server/scenarios { CommandResult, run_command }
 import ./main
 import ./model { Commit, Kind, Model, Pair, Slot, Write, refuses }
 
-// A u8 picks one of the things that there are at that point: a version, a waiting text or a commit.
+// A u8 picks one of the things that there are at that point, such as a version or a commit.
 type Step =
   | change(first: (Slot, Kind), others: Few<(Slot, Kind)>, after: Few<(Slot, u8)>)
+  | remove(u8)
   | translate(first: u8, others: Few<u8>)
   | translate_all_but(u8?)
   | repeat(u8)
@@ -42,6 +43,12 @@ fn transaction_for(model: Model, step: Step) -> Commit? {
   waiting = model.waiting().map(cell => (cell.write.slot, cell.version))
   match step {
     :change(first, others, after) => editing(model, [first] + others, after)
+    :remove(choice) => {
+      // This may pick a passage that has been removed already.
+      cell = try pick(Slot.all.filter_map(slot => model.versions(slot).last()), choice)
+      write = Write { slot: cell.write.slot, base: cell.version, kind: :removed, text: "" }
+      Commit { author: "lee", writes: [write] }
+    }
     :translate(first, others) =>
       translating(([first] + others).filter_map(choice => pick(waiting, choice)))
     :translate_all_but(choice) => {
