@@ -10,6 +10,10 @@
   any edit. Commit the better wording as an edit, and translate it back.
 - **Is a translator's commit one of the transactions that go public together?** It's saved whole,
   but each edit that it translates is released as soon as that edit is ready.
+- **Is a text blank if it has only invisible marks?** Here only white space is blank, so a lone
+  right-to-left mark (U+200F) counts as a translation, and can release an edit that readers see in
+  one language. Each load checks the rule again, so a stricter one needs a plan for stores that
+  already hold such a text.
 
 ## Rules that must always hold
 1. A reader never gets a passage paired with a translation of a different version.
@@ -28,7 +32,8 @@
 - `read` fails, and prints nothing, if any page that it names has no public passage. `drafts` and
   `log` print nothing for a name that they don't know.
 - `commit` skips blank lines, and refuses input that has no transaction.
-- A repeated transaction has to match in everything, including its author. Its receipt lists only
-  what the repeat itself released.
+- A repeated transaction has to match in everything, including its author and the order of its
+  translations, but not the order of an object's keys. Its receipt lists only what the repeat itself
+  released.
 - `init` leaves an existing store as it is.
 - The author is whoever a transaction says. Who may commit is up to the folder's permissions.

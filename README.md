@@ -84,24 +84,63 @@ Each command reads the whole history into memory. With 200,000 short commits (33
 0.2 s and 85 MB.
 
 ## What's proved, and what's tested
-These are proved of the engine, for every history:
-- Each pair in a snapshot was committed by a translator for that version of that passage, and has
-  that version's own text.
+These are proved, for every history that's in memory:
+
+**Readers**
 - An edit is released exactly when it and everything it builds on are fully translated. No later
   commit takes that back.
-- A snapshot has each passage's newest released version, unless that removes it. Either all of an
-  edit's passages have caught up with it, or none has.
+- The JSON that `read` prints has each passage's newest released version, unless that removes it,
+  once and under its own page. It has nothing else, and leaves out only pages that weren't named.
+  A name is refused exactly when its page has no public passage.
+- Each pair in it was committed by a translator for that version of that passage, and has that
+  version's own text.
+- If it shows one passage of an edit, or a later version of that passage, then the edit's other
+  passages on the pages that were asked for have caught up too, or have been removed.
+
+**Writers**
 - A new transaction is accepted exactly when its bases are the latest, what it removes or names in
   `after` exists, and its translations match versions that have none yet. Earlier commits never change.
-- The list of blockers has every held edit and no other, with exactly its untranslated passages.
-  Each has at least one reason, and waits only for held edits that it builds on.
+- A repeat is always found, gets its old number and adds nothing.
+- A batch is accepted exactly when each line is a repeat, or is accepted after the lines before it.
+  It then adds its new lines in order, and nothing else. Otherwise the first refused line is named.
+- Each number in a receipt is that of the transaction on that line. `released` has exactly the edits
+  that the batch made public, once each and oldest first.
 
-It's also proved that `commit` syncs the history before it replaces the head.
+**What's left to do**
+- `blockers` has every held edit and no other, with exactly its untranslated passages, and exactly
+  the held edits that wrote its bases or that it names in `after`. Each has at least one reason.
+- `blockers EDIT` has exactly the held ones among that edit and all that it builds on, however
+  indirectly.
+- `todo` has exactly those edits' untranslated texts, or those for one language with `--into`.
+  Translating all of `todo EDIT` releases that edit, and nothing less does.
+- `drafts` has exactly the latest version of each passage on the pages that were asked for, with its
+  content and whether it's released.
 
-The rest is only tested. Receipts, repeats, grouping into pages, the JSON that `read` and `todo` print,
-and following one edit's blockers all the way down are compared with a model on generated histories.
-Saving and loading are tried with simulated kills, power cuts, failing disks, damaged bytes and
-commands that run at once. Parsing, `drafts`, `log` and `--at` have example tests. Checksums, and the
-rules for accepting a commit, are checked again on every load.
+These are proved of the calls that reach the files:
+- Only `init` and `commit` write, and they take the lock before they read the head. `init` saves
+  files only after it has been told that there's no store.
+- No part of a refused batch is written. The history that a commit saves begins with the one that
+  it loaded, and the file is cut back only to the end that the head gave.
+- `commit` syncs the history after its last write, and before it replaces the head. The folder is
+  synced after each head is read.
+- `--at N` loads exactly N commits.
+
+**Where the proofs stop.** They begin with parsed transactions and a loaded history, and cover calls
+that return, so they don't rule out a panic. Except for `read`, they end with the rows or the receipt,
+before those become JSON. They don't say which bytes are written or read back, that the lock is
+still held, or what a crash leaves.
+
+**Only tested**
+- The whole command is compared with an independent model, on generated sessions of good, repeated
+  and spoiled batches. That covers what the proofs leave out: which option goes where, the printed
+  JSON, the order of pages, drafts and jobs, a blocker's author, the reason for a refusal, `log`, and
+  that `--at N` gives what was shown just after commit N.
+- Saving and loading are tried with simulated kills, power cuts, failing disks, damaged bytes, forged
+  lines, a store from the first release, and commands that run at once.
+- Malformed input has example tests. A script runs histories of 200,000 commits, and real writers
+  that race.
+
+**Checked at run time.** Every load checks the checksum and number of each commit that it reads, and
+puts it through the rules for accepting one again.
 
 Nothing checks that a translation means what its source does.
