@@ -1,3 +1,4 @@
+import file_details
 import system { FakeDisk }
 import ./samples { editing, translating }
 
@@ -77,6 +78,16 @@ test "a store that lost its head isn't started afresh" {
   io.remove("s/head")
   expect create("s") fails Problem.bad_head
   expect io.read("s/history").size > 0
+}
+
+test "a head that's a link to nothing doesn't let init erase the history" {
+  fill()
+  history = io.read("s/history")
+  io.remove("s/head")
+  file_details.make_symlink("gone", "s/head")
+  expect create("s") fails Problem.bad_head
+  expect load("s") fails Problem.bad_head
+  expect io.read("s/history") == history
 }
 
 fn line_of(number: Version, transaction: Transaction) -> Text {
