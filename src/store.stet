@@ -22,15 +22,23 @@ pub type Problem = not_a_store | bad_head | bad_commit(number: Int)
 
 pub data NoSuchCommit { number: Int, last: Size }
 
+fn history_file(folder: Path) -> Path { "{folder}/history" }
+
 // Makes an empty store, unless the folder already has one.
 pub fn create(folder: Path) {
   claim before io.save(_, _, _) { read_head failed Problem.not_a_store }
+
+  // Whatever has become of the head, a history with anything in it is never started afresh.
+  claim before io.save(_, _, _) {
+    last io.stat(history_file(folder)) returned found and (found?.size else 0) <= 0
+  }
+
   claim before read_head(_) { io.lock returned _ }
 
   io.make_folders(folder)
   _lock = io.lock("{folder}/")
   _ = read_head(folder) catch Problem.not_a_store {
-    io.save("{folder}/history", [])
+    io.save(history_file(folder), [])
     return save_head(folder, Head { commits: 0, bytes: 0 })
   }
 }
@@ -94,7 +102,7 @@ fn append(folder: Path, head: Head, history: History) -> Size {
     lines.add(seal(json.encode(Record { number: index + 1, transaction: history.commits[index] })))
   }
 
-  var log = io.open_appender("{folder}/history")
+  var log = io.open_appender(history_file(folder))
   log.cut_to(head.bytes)
   log.add(lines)
   log.sync()
@@ -127,7 +135,7 @@ fn read_head(folder: Path) -> Head {
 // A store that has lost its head mustn't be taken for an empty folder, and be started afresh. The
 // head is looked for again, in case another run has only just made the store.
 fn why_headless(folder: Path) -> Problem {
-  has_commits = io.stat("{folder}/history") is some(log) and log.size > 0
+  has_commits = io.stat(history_file(folder)) is some(log) and log.size > 0
   if has_commits and not io.exists("{folder}/head") { :bad_head } else { :not_a_store }
 }
 
@@ -135,7 +143,7 @@ fn why_headless(folder: Path) -> Problem {
 fn replay(folder: Path, head: Head, count: Size) -> History {
   claim if succeeds { result.commits.size == count }
 
-  var history = History(), log = io.open("{folder}/history").into_reader(max_bytes: head.bytes)
+  var history = History(), log = io.open(history_file(folder)).into_reader(max_bytes: head.bytes)
   for number in 1..=count {
     damage = Problem.bad_commit(number)
     line = log.read_until('\n') else fail damage
