@@ -192,6 +192,20 @@ test "two commands at once act as if one ran after the other" with scenarios {
   })
 }
 
+test "a reader never takes a store that's being made for a damaged one" with scenarios {
+  scenarios.run(main, autostart: false, () => {
+    results = simulate(only: [], () => tasks.map_index(2, index => {
+      if index == 0 { return run_command("s read") }
+      expect run_command("s init") == CommandResult {}
+      commit([write_fee])
+    }))
+
+    no_store = complains(3, "there's no store there: `init` makes one")
+    expect [no_store, reading(0, []), reading(1, [])].has(results[0])
+    expect results[1] == prints([`{"commits":[1],"released":[]}`])
+  })
+}
+
 test "of three editors who read the same version, one wins" with scenarios {
   with_store([write_fee], () => {
     results = simulate(only: [], () => {

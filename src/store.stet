@@ -119,8 +119,11 @@ fn read_head(folder: Path) -> Head {
   claim if succeeds { io.sync returned _ }
   claim before io.sync(_) { io.read returned _ }
 
+  // A store that has lost its head mustn't be taken for an empty folder. A new store gets its head
+  // before its first commit, so looking in this order never takes one for damaged.
+  has_commits = io.stat(history_file(folder)) is some(log) and log.size > 0
   line = io.read("{folder}/head") catch io.Error { reason: :missing, .. } {
-    fail why_headless(folder)
+    fail if has_commits { Problem.bad_head } else { Problem.not_a_store }
   }
 
   // A writer may have been killed before its new head was durable. Nobody may be told of a version
@@ -130,13 +133,6 @@ fn read_head(folder: Path) -> Head {
   sealed = line.strip_suffix("\n") else fail Problem.bad_head
   body = unseal(sealed) else fail Problem.bad_head
   json.decode_saved<Head>(body) catch _ { fail Problem.bad_head }
-}
-
-// A store that has lost its head mustn't be taken for an empty folder, and be started afresh. The
-// head is looked for again, in case another run has only just made the store.
-fn why_headless(folder: Path) -> Problem {
-  has_commits = io.stat(history_file(folder)) is some(log) and log.size > 0
-  if has_commits and not io.exists("{folder}/head") { :bad_head } else { :not_a_store }
 }
 
 // Reads the first `count` commits, and puts each through the same rules as a new one.
