@@ -81,6 +81,15 @@ test "one bad line keeps the whole batch out" with scenarios {
   })
 }
 
+test "a lone direction mark isn't a translation" with scenarios {
+  with_store([write_fee, translate_pay], () => {
+    expect commit([translate_fee.replace("مجانا", `\u200f`)])
+      == complains(1, "line 1: version 1 of bags/fee would be blank in one language")
+    expect run_command("s read") == reading(2, [])
+    expect commit([translate_fee]) == prints([`{"commits":[3],"released":[1]}`])
+  })
+}
+
 test "a missing or damaged store is reported" with scenarios {
   with_store([write_fee], () => {
     expect run_command("typo read") == complains(3, "there's no store there: `init` makes one")
