@@ -2,7 +2,7 @@
 import json { Json }
 import ./history { History, Refusal, extends, is_allowed, is_ascending, is_edit, is_repeat }
 import ./release { is_ready }
-import ./transaction { Transaction, Version }
+import ./transaction { Transaction, Version, is_visible }
 
 pub data Line { number: Int, transaction: Transaction }
 pub data MalformedLine { number: Int, reason: Text }
@@ -41,6 +41,13 @@ pub fn commit(edit history: History, lines: [Line]) -> Receipt {
   }
 
   claim if succeeds { identical(history.commits, with_lines(start, lines)) }
+
+  // Nothing that's added could show readers a passage in just one language.
+  claim every index, added in history.commits {
+    every pair in added.translations {
+      index < start.size or is_visible(pair.en) == is_visible(pair.ar)
+    }
+  }
 
   // Each line's number in the receipt is that of a commit which equals it.
   claim if succeeds {

@@ -90,6 +90,46 @@ test "a lone direction mark isn't a translation" with scenarios {
   })
 }
 
+// Characters that show nothing by themselves, though they aren't white space.
+table Mark         | escape: Str {
+  right_to_left    | `\u200f`
+  left_to_right    | `\u200e`
+  arabic_letter    | `\u061c`
+  isolate          | `\u2067`
+  end_of_embedding | `\u202c`
+  zero_width_space | `\u200b`
+  joiner           | `\u200d`
+  byte_order       | `\ufeff`
+  soft_hyphen      | `\u00ad`
+  selector         | `\ufe0f`
+  filler           | `\u3164`
+  tag              | `\udb40\udc41`
+  null             | `\u0000`
+  delete           | `\u007f`
+}
+
+type Marks = List<Mark> where 1 <= it.size <= 4
+
+test "marks alone are never a text or an author, but may go with any character that's seen" (
+  marks: Marks,
+  is_spaced: Bool,
+) with scenarios {
+  blank = marks.map(mark => mark.escape).join(if is_spaced { ` \u00a0` } else { "" })
+  seen = "{blank}{each("a", "ب", "٣", "-", "🧳")}{blank}"
+  with_store([write_fee], () => {
+    for (line, word, message) in [
+      (translate_fee, "مجانا", "version 1 of bags/fee would be blank in one language"),
+      (translate_pay, "Pay", "version 1 of desk/pay would be blank in one language"),
+      (raise_fee, "Ten", "the text of bags/fee can't be blank"),
+      (write_fee.replace("/", "/new-"), "ادفع", "the text of desk/new-pay can't be blank"),
+      (write_fee.replace("/", "/other-"), "mona", "the author can't be blank"),
+    ] {
+      expect commit([line.replace(word, blank)]) == complains(1, "line 1: {message}")
+      expect commit([line.replace(word, seen)]).exit_code == 0
+    }
+  })
+}
+
 test "a missing or damaged store is reported" with scenarios {
   with_store([write_fee], () => {
     expect run_command("typo read") == complains(3, "there's no store there: `init` makes one")

@@ -21,6 +21,13 @@ pub fn page_of(passage: Passage) -> Str {
 // A blank translation would otherwise release an edit with one language missing.
 pub type Filled = Text where not unicode.trim(it).is_empty(), "can't be blank"
 
+// Whether the text has more than white space, control characters and marks that aren't drawn.
+pub fn is_visible(text: Str) -> Bool {
+  text.chars.any(c => {
+    not (c.is_space() or unicode.category(c) == :control or unicode.is_default_ignorable(c))
+  })
+}
+
 // Commits are numbered from 1, and a version of a passage has the number of the edit that made it.
 pub type Version = Int where it >= 1
 
