@@ -10,10 +10,6 @@
   any edit. Commit the better wording as an edit, and translate it back.
 - **Is a translator's commit one of the transactions that go public together?** It's saved whole,
   but each edit that it translates is released as soon as that edit is ready.
-- **Is a text blank if it has only invisible marks?** Here only white space is blank, so a lone
-  right-to-left mark (U+200F) counts as a translation, and can release an edit that readers see in
-  one language. Each load checks the rule again, so a stricter one needs a plan for stores that
-  already hold such a text.
 
 ## Rules that must always hold
 1. A reader never gets a passage paired with a translation of a different version.
@@ -25,7 +21,11 @@
 
 ## Other rules
 - Names and texts are compared exactly, byte for byte. A passage's page ends at its first slash.
-- No text or author may be blank, and a field that's unknown or given twice is an error.
+- A field that's unknown or given twice is an error.
+- No new text or author may be blank. White space alone is malformed (exit code 2). With control
+  characters or invisible marks, such as U+200F, and nothing else, it's refused (exit code 1).
+- An invisible text that's already stored is still read, and its transaction can still be repeated.
+  Its translation has to be invisible too.
 - `after` may name any version that exists, and needn't name the latest.
 - Only a passage that has text can be removed. To bring it back, use the removal as the base.
 - Any change to a text needs a translation, even one that repeats earlier wording.

@@ -99,7 +99,10 @@ These are proved, for every history that's in memory:
 
 **Writers**
 - A new transaction is accepted exactly when its bases are the latest, what it removes or names in
-  `after` exists, and its translations match versions that have none yet. Earlier commits never change.
+  `after` exists, its translations match versions that have none yet, and it has no invisible text,
+  except on both sides of a pair. Earlier commits never change.
+- No batch adds a pair that's visible in just one language. Which characters count as visible is only
+  tested.
 - A repeat is always found, gets its old number and adds nothing.
 - A batch is accepted exactly when each line is a repeat, or is accepted after the lines before it.
   It then adds its new lines in order, and nothing else. Otherwise the first refused line is named.
@@ -141,6 +144,6 @@ still held, or what a crash leaves.
   that race.
 
 **Checked at run time.** Every load checks the checksum and number of each commit that it reads, and
-puts it through the rules for accepting one again.
+puts it through the rules for accepting one again, except the one against invisible text.
 
 Nothing checks that a translation means what its source does.

@@ -1,6 +1,8 @@
 // The input of one `commit` command: a transaction on each line.
 import json { Json }
-import ./history { History, Refusal, extends, is_allowed, is_ascending, is_edit, is_repeat }
+import ./history {
+  History, Refusal, extends, is_allowed, is_ascending, is_edit, is_legible, is_repeat,
+}
 import ./release { is_ready }
 import ./transaction { Transaction, Version, is_visible }
 
@@ -100,7 +102,8 @@ pub spec fn with_lines(commits: [Transaction], lines: [Line]) -> [Transaction] {
 pub spec fn is_accepted(commits: [Transaction], lines: [Line], index: Int) -> Bool {
   if not 0 <= index < lines.size { return false }
   earlier = with_lines(commits, lines[..index])
-  is_repeat(earlier, lines[index].transaction) or is_allowed(earlier, lines[index].transaction)
+  sent = lines[index].transaction
+  is_repeat(earlier, sent) or (is_legible(sent) and is_allowed(earlier, sent))
 }
 
 pub spec fn is_first_refused(commits: [Transaction], lines: [Line], index: Int) -> Bool {

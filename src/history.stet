@@ -1,5 +1,5 @@
 // Every transaction that has been committed, in order, and the rules for accepting another.
-import ./transaction { Change, Passage, Transaction, Translation, Version }
+import ./transaction { Change, Passage, Transaction, Translation, Version, is_visible }
 
 // Where a translation is: the index of its commit, and its position in that commit.
 data Place { index: Size, position: Size }
@@ -128,6 +128,9 @@ pub type Refusal =
   | no_such_version(passage: Passage, version: Version)
   | different_source(passage: Passage, version: Version)
   | already_translated(passage: Passage, version: Version)
+  | blank_author
+  | blank_text(passage: Passage)
+  | one_language(passage: Passage, version: Version)
 
 pub fn History.new() -> History { History {} }
 
@@ -298,11 +301,38 @@ pub spec fn is_repeat(commits: [Transaction], transaction: Transaction) -> Bool 
   any commit in commits { commit == transaction }
 }
 
+// Whether the author and the new texts can be seen. A stored version may be invisible, and then its
+// translation has to be too, so that it neither holds its edit for good nor shows one language.
+pub spec fn is_legible(transaction: Transaction) -> Bool {
+  is_visible(transaction.author)
+    and (every _, change in transaction.changes { not change.to.is_invisible() })
+    and every pair in transaction.translations { is_visible(pair.en) == is_visible(pair.ar) }
+}
+
+fn blank_refusal(transaction: Transaction) -> Refusal? {
+  claim (result is none) == is_legible(transaction)
+
+  if not is_visible(transaction.author) { return :blank_author }
+  for passage, change in transaction.changes {
+    if change.to.is_invisible() { return :blank_text(passage) }
+  }
+
+  for pair in transaction.translations {
+    if is_visible(pair.en) != is_visible(pair.ar) {
+      return :one_language(pair.passage, pair.version)
+    }
+  }
+
+  none
+}
+
 // Like `add`, but returns the commit's number, and accepts a repeat without adding it. So a script
-// that never got its answer can send the same transaction again.
+// that never got its answer can send the same transaction again. It also refuses invisible text,
+// which `add` can't, since a load has to accept whatever an earlier release did.
 pub fn History.commit(edit self, take transaction: Transaction) -> Version {
   spec was_sent = is_repeat(old @commits, old transaction)
-  claim succeeds == (was_sent or is_allowed(old @commits, old transaction))
+  claim succeeds
+    == (was_sent or (is_legible(old transaction) and is_allowed(old @commits, old transaction)))
   claim if succeeds {
     result <= @commits.size and @commits[result - 1] == old transaction
   }
@@ -311,6 +341,7 @@ pub fn History.commit(edit self, take transaction: Transaction) -> Version {
   claim if succeeds and not was_sent { identical(@commits, old @commits + [old transaction]) }
 
   if @find(transaction) is some(number) { return number }
+  if blank_refusal(transaction) is some(reason) { fail reason }
   @add(transaction)
   @size()
 }

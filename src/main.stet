@@ -75,6 +75,10 @@ fn describe(refusal: Refusal) -> Text {
     :no_such_version(passage, version) => "{passage} has no version {version}"
     :different_source(passage, version) => "that isn't the text of version {version} of {passage}"
     :already_translated(passage, version) => "version {version} of {passage} is already translated"
+    :blank_author => "the author can't be blank"
+    :blank_text(passage) => "the text of {passage} can't be blank"
+    :one_language(passage, version) =>
+      "version {version} of {passage} would be blank in one language"
   }
 }
 

@@ -130,6 +130,23 @@ test "marks alone are never a text or an author, but may go with any character t
   })
 }
 
+test "invisible text that an earlier release accepted is still read, repeated and translated"
+    with scenarios {
+  write_mark = `{"author":"mona","changes":{"bags/fee":{"to":{"en":"\u200e"}}}}`
+  saved = `2da68473 {"number":1,"transaction":{"author":"mona","changes":{"bags/fee":{"to":{"en":"MARK"}}},"after":{},"translations":[]}}`
+  with_store([], () => {
+    scenarios.write_file("s/head", `2af87eab {"commits":1,"bytes":126}` + "\n")
+    scenarios.write_file("s/history", saved.replace("MARK", "\u{200e}") + "\n")
+    expect commit([write_mark]) == prints([`{"commits":[1],"released":[]}`])
+
+    one_sided = translate_fee.replace("Free", `\u200e`)
+    expect commit([one_sided])
+      == complains(1, "line 1: version 1 of bags/fee would be blank in one language")
+    expect commit([one_sided.replace("مجانا", `\u200f`)])
+      == prints([`{"commits":[2],"released":[1]}`])
+  })
+}
+
 test "a missing or damaged store is reported" with scenarios {
   with_store([write_fee], () => {
     expect run_command("typo read") == complains(3, "there's no store there: `init` makes one")

@@ -18,7 +18,7 @@ pub fn page_of(passage: Passage) -> Str {
   passage.cut('/').0
 }
 
-// A blank translation would otherwise release an edit with one language missing.
+// Stored commits are read as this type too, so a stricter rule for new ones goes in History.commit.
 pub type Filled = Text where not unicode.trim(it).is_empty(), "can't be blank"
 
 // Whether the text has more than white space, control characters and marks that aren't drawn.
@@ -33,6 +33,13 @@ pub type Version = Int where it >= 1
 
 // What an edit makes of a passage: its text in one language, or nothing.
 pub type Content = en(Filled) | ar(Filled) | removed
+
+pub fn Content.is_invisible(self) -> Bool {
+  match self {
+    :en(text) | :ar(text) => not is_visible(text)
+    :removed => false
+  }
+}
 
 // `base` is the version that the editor read, or none for a passage that has never existed.
 pub data Change { base: Version? = none, to: Content }
