@@ -24,6 +24,14 @@ pub data NoSuchCommit { number: Int, last: Size }
 
 fn history_file(folder: Path) -> Path { "{folder}/history" }
 
+fn head_file(folder: Path) -> Path { "{folder}/head" }
+
+// With the slash, a lock is on the folder itself, and makes no file if that's missing.
+fn lock_path(folder: Path) -> Path { "{folder}/" }
+
+// Whether this run has taken the lock that keeps out every other writer of the store.
+spec fn has_turn(folder: Path) -> Bool { io.lock(lock_path(folder), shared: false) returned _ }
+
 // Makes an empty store, unless the folder already has one.
 pub fn create(folder: Path) {
   claim before io.save(_, _, _) { read_head failed Problem.not_a_store }
@@ -33,10 +41,10 @@ pub fn create(folder: Path) {
     last io.stat(history_file(folder)) returned found and (found?.size else 0) <= 0
   }
 
-  claim before read_head(_) { io.lock returned _ }
+  claim before read_head(_) { has_turn(folder) }
 
   io.make_folders(folder)
-  _lock = io.lock("{folder}/")
+  _lock = io.lock(lock_path(folder))
   _ = read_head(folder) catch Problem.not_a_store {
     io.save(history_file(folder), [])
     return save_head(folder, Head { commits: 0, bytes: 0 })
@@ -63,7 +71,7 @@ pub fn update<T: Owned, E>(folder: Path, change: fn(edit History) -> T fails E) 
   claim if succeeds { save_head returned _ }
 
   // A writer waits for its turn before it looks at the store.
-  claim before read_head(_) { io.lock returned _ }
+  claim before read_head(_) { has_turn(folder) }
 
   // What's saved begins with all that was there, and the new head covers all of it.
   claim before append(_, from, now) {
@@ -80,7 +88,10 @@ pub fn update<T: Owned, E>(folder: Path, change: fn(edit History) -> T fails E) 
       and saved.bytes == size
   }
 
-  _lock = io.lock("{folder}/") catch io.Error { reason: :missing, .. } { fail Problem.not_a_store }
+  _lock = io.lock(lock_path(folder)) catch io.Error { reason: :missing, .. } {
+    fail Problem.not_a_store
+  }
+
   head = read_head(folder)
   var history = replay(folder, head, head.commits)
   outcome = change(edit history)
@@ -91,11 +102,16 @@ pub fn update<T: Owned, E>(folder: Path, change: fn(edit History) -> T fails E) 
 
 // Writes the commits that `head` doesn't cover yet, and returns the file's new size.
 fn append(folder: Path, head: Head, history: History) -> Size {
-  claim if succeeds { io.Appender.sync returned _ }
-  claim before io.Appender.add(_, _) { io.Appender.sync never called }
+  // An unfinished write is cut off, then the lines are added, and the sync comes last.
+  claim before io.Appender.add(_, _) {
+    io.Appender.cut_to returned _ and io.Appender.sync never called
+  }
 
-  // Only what no head covers is ever cut off.
-  claim before io.Appender.cut_to(_, size) { size == head.bytes }
+  claim before io.Appender.sync(_) { io.Appender.add returned _ }
+  claim if succeeds { io.Appender.sync returned _ }
+
+  // Only what no head covers is ever cut off, and never the new lines.
+  claim before io.Appender.cut_to(_, size) { size == head.bytes and io.Appender.add never called }
 
   var lines = ""
   for index in head.commits..history.size() {
@@ -110,19 +126,19 @@ fn append(folder: Path, head: Head, history: History) -> Size {
 }
 
 fn save_head(folder: Path, head: Head) {
-  claim if succeeds { io.save returned _ }
+  claim if succeeds { io.save(head_file(folder), durable: true) returned _ }
 
-  io.save("{folder}/head", seal(json.encode(head)))
+  io.save(head_file(folder), seal(json.encode(head)))
 }
 
 fn read_head(folder: Path) -> Head {
-  claim if succeeds { io.sync returned _ }
-  claim before io.sync(_) { io.read returned _ }
+  claim if succeeds { io.sync(folder) returned _ }
+  claim before io.sync(_) { io.read(head_file(folder)) returned _ }
 
   // A store that has lost its head mustn't be taken for an empty folder. A new store gets its head
   // before its first commit, so looking in this order never takes one for damaged.
   has_commits = io.stat(history_file(folder)) is some(log) and log.size > 0
-  line = io.read("{folder}/head") catch io.Error { reason: :missing, .. } {
+  line = io.read(head_file(folder)) catch io.Error { reason: :missing, .. } {
     fail if has_commits { Problem.bad_head } else { Problem.not_a_store }
   }
 
