@@ -114,10 +114,10 @@ These are proved, for every history that's in memory:
   the held edits that wrote its bases or that it names in `after`. Each has at least one reason.
 - `blockers EDIT` has exactly the held ones among that edit and all that it builds on, however
   indirectly.
-- `todo` has exactly those edits' untranslated texts, or those for one language with `--into`.
-  Translating all of `todo EDIT` releases that edit, and nothing less does.
-- `drafts` has exactly the latest version of each passage on the pages that were asked for, with its
-  content and whether it's released.
+- `todo` has exactly those edits' untranslated texts, once each, or those for one language with
+  `--into`. Translating all of `todo EDIT` releases that edit, and nothing less does.
+- `drafts` has exactly the latest version of each passage on the pages that were asked for, once,
+  with its content and whether it's released.
 
 These are proved of the calls that reach the files:
 - Only `init` and `commit` write, and they take the lock before they read the head. `init` saves

@@ -97,6 +97,8 @@ pub fn drafts(history: History, pages: [Text]) -> List<Draft> {
     result.has(row) == (is_draft(commits, row) and is_asked_for(pages, row.passage))
   }
 
+  claim result.all_distinct(row => row.passage)
+
   wanted = Set.of(pages)
   ready = release.released(history)
   var rows = List<Draft>()
@@ -106,6 +108,8 @@ pub fn drafts(history: History, pages: [Text]) -> List<Draft> {
         == (is_draft(commits, row) and is_asked_for(pages, row.passage) and row.version <= index)
     }
 
+    invariant rows.all_distinct(row => row.passage)
+
     version: Version = index + 1
     for passage, change in commit.changes {
       invariant every row: Draft {
@@ -114,6 +118,8 @@ pub fn drafts(history: History, pages: [Text]) -> List<Draft> {
             and is_asked_for(pages, row.passage)
             and (row.version <= index or (row.version == version and not _rest.has(row.passage))))
       }
+
+      invariant rows.all_distinct(row => row.passage)
 
       is_wanted = wanted.is_empty() or wanted.has(page_of(passage))
       if is_wanted and history.latest(passage) == version {
@@ -174,6 +180,8 @@ pub fn jobs(history: History, number: Version?, into: Language?) -> List<Job> {
     }
   }
 
+  claim if succeeds { result.all_distinct(job => job) }
+
   var rows = List<Job>()
   edits = held(history, number)
   for index, waiting in edits {
@@ -183,6 +191,8 @@ pub fn jobs(history: History, number: Version?, into: Language?) -> List<Job> {
           and any done in edits[..index] { done.number == job.version })
     }
 
+    invariant rows.all_distinct(job => job)
+
     add_jobs(edit rows, history, waiting, into)
   }
 
@@ -191,6 +201,9 @@ pub fn jobs(history: History, number: Version?, into: Language?) -> List<Job> {
 
 fn add_jobs(edit rows: List<Job>, history: History, waiting: Held, into: Language?) {
   proved require explains(history, waiting)
+  proved require rows.all_distinct(job => job)
+    and every job in rows { job.version != waiting.number }
+  claim rows.all_distinct(job => job)
   claim every job: Job {
     rows.has(job)
       == ((old rows).has(job)
@@ -206,6 +219,8 @@ fn add_jobs(edit rows: List<Job>, history: History, waiting: Held, into: Languag
             and job.version == version
             and waiting.untranslated[..index].has(job.passage)))
     }
+
+    invariant rows.all_distinct(job => job)
 
     change = history.change(passage, version) else panic("an edit's passage has its version")
     match change.to {
