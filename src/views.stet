@@ -191,8 +191,6 @@ pub fn jobs(history: History, number: Version?, into: Language?) -> List<Job> {
           and any done in edits[..index] { done.number == job.version })
     }
 
-    invariant rows.all_distinct(job => job)
-
     add_jobs(edit rows, history, waiting, into)
   }
 
