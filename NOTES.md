@@ -4,12 +4,20 @@
 - **Can a held edit be skipped or withdrawn?** The spec holds back whatever builds on a held edit, so
   here it can't. If edit 2 rewrites a passage that edit 1 left untranslated, edit 1 still needs its
   translation. To keep edit 1's wording from readers, translate edit 2 first, or both in one commit.
+  Even a removal waits: a public passage can't be taken down while an earlier edit of it is held.
 - **What does an edit build on?** Here, every earlier edit of a passage that it changes, and every
   edit whose version of a passage it names in `after`. Being on the same page isn't enough.
 - **Can a translation be corrected?** Not in place, since that would change a public page outside
   any edit. Commit the better wording as an edit, and translate it back.
 - **Is a translator's commit one of the transactions that go public together?** It's saved whole,
   but each edit that it translates is released as soon as that edit is ready.
+- **Should a commit keep what it finds past the head?** Here it cuts that off as an unfinished write.
+  An older `head` that's put back beside a newer `history` looks the same, so the next commit drops
+  the later commits for good, and reuses their numbers. It could save the cut bytes in a third file.
+- **Should names that look alike be one passage?** Here they aren't, so a name with a stray U+200F
+  starts a second passage, which readers get beside the first.
+- **Does a batch need an end mark?** A script that dies between two lines looks finished, so the
+  lines that it wrote are committed. Each transaction is still whole.
 
 ## Rules that must always hold
 1. A reader never gets a passage paired with a translation of a different version.
@@ -24,6 +32,7 @@
 - A field that's unknown or given twice is an error.
 - No new text or author may be blank. White space alone is malformed (exit code 2). With control
   characters or invisible marks, such as U+200F, and nothing else, it's refused (exit code 1).
+  Any symbol counts as visible, even the empty Braille pattern U+2800.
 - An invisible text that's already stored is still read, and its transaction can still be repeated.
   Its translation has to be invisible too.
 - `after` may name any version that exists, and needn't name the latest.
@@ -35,5 +44,7 @@
 - A repeated transaction has to match in everything, including its author and the order of its
   translations, but not the order of an object's keys. Its receipt lists only what the repeat itself
   released.
-- `init` leaves an existing store as it is.
-- The author is whoever a transaction says. Who may commit is up to the folder's permissions.
+- `init` leaves an existing store as it is. A history that isn't empty counts as one, even with no
+  head.
+- The author is whoever a transaction says. Who may commit is up to the permissions of the folder
+  and of both its files, which `init` makes by the umask.

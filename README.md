@@ -77,8 +77,9 @@ transaction has an `author`, and either `changes` or `translations`.
 ## The files
 `STORE/history` has a checksummed line of JSON for each commit, and `STORE/head` says how much of it
 is committed. Any number of commands can run at once: writers take turns, and readers wait for no
-lock. To back up a store that's in use, copy `head` first. Damage is reported and never repaired, but
-`--at` still reads the commits before a damaged one.
+lock. To back up a store that's in use, copy `head` first. Restore both files together, since the
+next commit cuts off whatever an older `head` doesn't cover. Damage is reported and never repaired,
+but `--at` still reads the commits before a damaged one.
 
 Each command reads the whole history into memory. With 200,000 short commits (33 MB), `read` took
 0.2 s and 85 MB.
@@ -101,7 +102,7 @@ These are proved, for every history that's in memory:
 - A new transaction is accepted exactly when its bases are the latest, what it removes or names in
   `after` exists, its translations match versions that have none yet, and it has no invisible text,
   except on both sides of a pair. Earlier commits never change.
-- No batch adds a pair that's visible in just one language. Which characters count as visible is only
+- No batch adds a pair that's visible in just one language. Which texts count as visible is only
   tested.
 - A repeat is always found, gets its old number and adds nothing.
 - A batch is accepted exactly when each line is a repeat, or is accepted after the lines before it.
@@ -120,12 +121,12 @@ These are proved, for every history that's in memory:
   with its content and whether it's released.
 
 These are proved of the calls that reach the files:
-- Only `init` and `commit` write, and they take the lock before they read the head. `init` saves
-  files only after it has been told that there's no store.
+- Only `init` and `commit` write, and they take the folder's exclusive lock before they read the
+  head. `init` saves files only after it has found the history empty or missing.
 - No part of a refused batch is written. The history that a commit saves begins with the one that
   it loaded, and the file is cut back only to the end that the head gave.
-- `commit` syncs the history after its last write, and before it replaces the head. The folder is
-  synced after each head is read.
+- `commit` syncs the history after its last write or cut, and before it replaces the head, which it
+  saves durably. The folder is synced after each head is read.
 - `--at N` loads exactly N commits.
 
 **Where the proofs stop.** They begin with parsed transactions and a loaded history, and cover calls

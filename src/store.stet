@@ -151,7 +151,7 @@ fn read_head(folder: Path) -> Head {
   json.decode_saved<Head>(body) catch _ { fail Problem.bad_head }
 }
 
-// Reads the first `count` commits, and puts each through the same rules as a new one.
+// Reads the first `count` commits, and checks that each may follow those before it.
 fn replay(folder: Path, head: Head, count: Size) -> History {
   claim if succeeds { result.commits.size == count }
 
