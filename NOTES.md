@@ -1,23 +1,11 @@
 # Notes
 
 ## Open questions
-- **Can a held edit be skipped or withdrawn?** The spec holds back whatever builds on a held edit, so
-  here it can't. If edit 2 rewrites a passage that edit 1 left untranslated, edit 1 still needs its
-  translation. To keep edit 1's wording from readers, translate edit 2 first, or both in one commit.
-  Even a removal waits: a public passage can't be taken down while an earlier edit of it is held.
-- **What does an edit build on?** Here, every earlier edit of a passage that it changes, and every
-  edit whose version of a passage it names in `after`. Being on the same page isn't enough.
-- **Can a translation be corrected?** Not in place, since that would change a public page outside
-  any edit. Commit the better wording as an edit, and translate it back.
-- **Is a translator's commit one of the transactions that go public together?** It's saved whole,
-  but each edit that it translates is released as soon as that edit is ready.
 - **Should a commit keep what it finds past the head?** Here it cuts that off as an unfinished write.
   An older `head` that's put back beside a newer `history` looks the same, so the next commit drops
   the later commits for good, and reuses their numbers. It could save the cut bytes in a third file.
 - **Should names that look alike be one passage?** Here they aren't, so a name with a stray U+200F
   starts a second passage, which readers get beside the first.
-- **Does a batch need an end mark?** A script that dies between two lines looks finished, so the
-  lines that it wrote are committed. Each transaction is still whole.
 
 ## Rules that must always hold
 1. A reader never gets a passage paired with a translation of a different version.
@@ -28,6 +16,17 @@
 6. A commit is saved whole or not at all. Once anyone has been told of it, no crash loses it.
 
 ## Other rules
+- An edit builds on every earlier edit of a passage that it changes, and every edit whose version of
+  a passage it names in `after`. Being on the same page isn't enough.
+- For now, a held edit can't be skipped or withdrawn. If edit 2 rewrites a passage that edit 1 left
+  untranslated, edit 1 still needs its translation. To keep edit 1's wording from readers, translate
+  edit 2 first, or both in one commit. Even a removal waits for an earlier held edit of its passage.
+- For now, a translation is corrected only by a new edit: commit the better wording, and translate
+  it back.
+- A translator's commit is saved whole, but each edit that it completes is released as soon as that
+  edit is ready.
+- A batch has no end mark. If a script dies between two lines, those that it wrote are committed.
+  Each transaction is whole.
 - Names and texts are compared exactly, byte for byte. A passage's page ends at its first slash.
 - A field that's unknown or given twice is an error.
 - No new text or author may be blank. White space alone is malformed (exit code 2). With control
