@@ -147,6 +147,53 @@ test "invisible text that an earlier release accepted is still read, repeated an
   })
 }
 
+// Two lines of a history, which make bags/fee public as "Fee 50".
+const fee_history: List<Text> = [
+  `831796f6 {"number":1,"transaction":{"author":"mona","changes":{"bags/fee":{"to":{"en":"Fee 50"}}},"after":{},"translations":[]}}`,
+  `7bd19843 {"number":2,"transaction":{"author":"omar","changes":{},"after":{},"translations":[{"passage":"bags/fee","version":1,"en":"Fee 50","ar":"الرسم 50"}]}}`,
+]
+
+const fee_head = `7a4f79fd {"commits":2,"bytes":294}`
+
+fn text_of(lines: [Text]) -> Text { lines.map(line => "{line}\n").join("") }
+
+// Runs the scene on a machine whose store, s, has files with these lines.
+fn with_files(history: [Text], head: Str, scene: fn()) {
+  with_store([], () => {
+    scenarios.write_file("s/history", text_of(history))
+    scenarios.write_file("s/head", text_of([head]))
+    scene()
+  })
+}
+
+fn expect_files(history: [Text], head: Str) {
+  expect scenarios.read_file("s/history") == text_of(history)
+  expect scenarios.read_file("s/head") == text_of([head])
+}
+
+// An edit with no base. The name is as JSON spells it.
+fn starting(name: Str) -> Text {
+  `{"author":"lee","changes":{"NAME":{"to":{"en":"Fee 60"}}}}`.replace("NAME", name)
+}
+
+fn hidden(line: Int, name: Str, code: Str) -> CommandResult {
+  complains(1, "line {line}: the new name \"{name}\" has a hidden character, U+{code}")
+}
+
+test "a name with a hidden character doesn't start a second passage" with scenarios {
+  with_files(fee_history, fee_head, () => {
+    expect commit([starting(`bags/fee\u200f`)]) == hidden(1, `bags/fee\xe2\x80\x8f`, "200F")
+    expect commit([starting("bags/fee ")]) == hidden(1, "bags/fee ", "0020")
+    expect commit([starting("bags/cabin size"), starting("bags /fee")])
+      == hidden(2, "bags /fee", "0020")
+    expect_files(fee_history, fee_head)
+
+    weight = `{"author":"sara","changes":{"حقائب/وزن الحقيبة":{"to":{"ar":"\u200f23 كغ"}}}}`
+    expect commit([weight, starting("bags/cabin size")])
+      == prints([`{"commits":[3,4],"released":[]}`])
+  })
+}
+
 test "a missing or damaged store is reported" with scenarios {
   with_store([write_fee], () => {
     expect run_command("typo read") == complains(3, "there's no store there: `init` makes one")
