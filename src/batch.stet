@@ -4,7 +4,7 @@ import ./history {
   History, Refusal, extends, is_allowed, is_ascending, is_edit, is_legible, is_repeat,
 }
 import ./release { is_ready }
-import ./transaction { Transaction, Version, is_visible }
+import ./transaction { Transaction, Version, is_plain, is_visible }
 
 pub data Line { number: Int, transaction: Transaction }
 pub data MalformedLine { number: Int, reason: Text }
@@ -48,6 +48,13 @@ pub fn commit(edit history: History, lines: [Line]) -> Receipt {
   claim every index, added in history.commits {
     every pair in added.translations {
       index < start.size or is_visible(pair.en) == is_visible(pair.ar)
+    }
+  }
+
+  // A name that hides anything is never added, unless the history had that passage already.
+  claim every added in history.commits {
+    every passage, _ in added.changes {
+      is_plain(passage.char_list()) or any earlier in start { earlier.changes.has(passage) }
     }
   }
 

@@ -194,6 +194,54 @@ test "a name with a hidden character doesn't start a second passage" with scenar
   })
 }
 
+// What names are drawn from. `other` is white space, a control or a mark.
+type Piece = seen(Sign) | slash | space | other(Blank) | mark(Mark)
+type Pieces = List<Piece> where it.size <= 4
+
+table Sign | text: Str {
+  latin    | "a"
+  arabic   | "ب"
+  dash     | "-"
+  suitcase | "🧳"
+}
+
+table Blank   | escape: Str {
+  tab         | `\t`
+  newline     | `\n`
+  no_break    | `\u00a0`
+  thin        | `\u2009`
+  ideographic | `\u3000`
+}
+
+fn Piece.json(self) -> Text {
+  match self {
+    :seen(sign) => sign.text
+    :slash => "/"
+    :space => " "
+    :other(blank) => blank.escape
+    :mark(mark) => mark.escape
+  }
+}
+
+test "a new name is accepted just if each of its parts is words with one space between them" (
+  pieces: Pieces,
+) with scenarios {
+  drawn = pieces.map(piece => piece.json()).join("")
+  name = each("{drawn}/fee", "a{drawn}b/fee", "bags/{drawn}", "bags/a{drawn}b")
+  is_malformed = name.starts_with("/") or name == "bags/"
+  has_odd_space = name.split('/').any(part => part != "" and part.split(' ').has(""))
+  is_hidden = has_odd_space or pieces.any(piece => piece is :other(_) | :mark(_))
+
+  // The name comes second, so that a check which stops at the first would miss it.
+  line = starting(name).replace(`"changes":{`, `"changes":{"desk/pay":{"to":{"en":"Pay"}},`)
+  with_store([], () => {
+    outcome = commit([line])
+    expect outcome.exit_code == if is_malformed { 2 } else if is_hidden { 1 } else { 0 }
+    expect outcome.stderr.contains("line 1: the new name") == (outcome.exit_code == 1)
+    expect run_command("s drafts").stdout.lines().size == if outcome.exit_code == 0 { 2 } else { 0 }
+  })
+}
+
 test "a missing or damaged store is reported" with scenarios {
   with_store([write_fee], () => {
     expect run_command("typo read") == complains(3, "there's no store there: `init` makes one")

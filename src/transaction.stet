@@ -21,11 +21,24 @@ pub fn page_of(passage: Passage) -> Str {
 // Stored commits are read as this type too, so a stricter rule for new ones goes in History.commit.
 pub type Filled = Text where not unicode.trim(it).is_empty(), "can't be blank"
 
-// Whether the text has more than white space, control characters and marks that aren't drawn.
-pub fn is_visible(text: Str) -> Bool {
-  text.chars.any(c => {
-    not (c.is_space() or unicode.category(c) == :control or unicode.is_default_ignorable(c))
-  })
+// Whether the character is anything but white space, a control or a mark that isn't drawn.
+pub fn is_visible_char(c: Char) -> Bool {
+  not (c.is_space() or unicode.category(c) == :control or unicode.is_default_ignorable(c))
+}
+
+pub fn is_visible(text: Str) -> Bool { text.chars.any(c => is_visible_char(c)) }
+
+// Whether a reader can see all of a name: what isn't visible is just a space between two words.
+pub spec fn is_plain(name: [Char]) -> Bool {
+  every at, c in name {
+    is_visible_char(c)
+      or (c == ' '
+        and 0 < at < name.size - 1
+        and is_visible_char(name[at - 1])
+        and is_visible_char(name[at + 1])
+        and name[at - 1] != '/'
+        and name[at + 1] != '/')
+  }
 }
 
 // Commits are numbered from 1, and a version of a passage has the number of the edit that made it.
