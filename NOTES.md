@@ -4,8 +4,6 @@
 - **Should a commit keep what it finds past the head?** Here it cuts that off as an unfinished write.
   An older `head` that's put back beside a newer `history` looks the same, so the next commit drops
   the later commits for good, and reuses their numbers. It could save the cut bytes in a third file.
-- **Should names that look alike be one passage?** Here they aren't, so a name with a stray U+200F
-  starts a second passage, which readers get beside the first.
 
 ## Rules that must always hold
 1. A reader never gets a passage paired with a translation of a different version.
@@ -14,6 +12,8 @@
 4. Nobody overwrites an edit that they haven't seen, or another translator's work.
 5. Every held edit is listed with what holds it back.
 6. A commit is saved whole or not at all. Once anyone has been told of it, no crash loses it.
+7. No new passage has a name with a hidden character in it.
+8. Every store that an earlier release opened still opens, and reads the same.
 
 ## Other rules
 - An edit builds on every earlier edit of a passage that it changes, and every edit whose version of
@@ -34,6 +34,8 @@
   Any symbol counts as visible, even the empty Braille pattern U+2800.
 - An invisible text that's already stored is still read, and its transaction can still be repeated.
   Its translation has to be invisible too.
+- A new passage is refused even if its hidden character is in the name of a page that exists. The
+  message gives the first such character's code, as in U+200F.
 - `after` may name any version that exists, and needn't name the latest.
 - Only a passage that has text can be removed. To bring it back, use the removal as the base.
 - Any change to a text needs a translation, even one that repeats earlier wording.

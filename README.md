@@ -74,6 +74,12 @@ transaction has an `author`, and either `changes` or `translations`.
 - `translations` lists pairs. Each has to repeat its version's own text exactly, and a version can be
   translated once.
 
+Every character in a new passage's name has to be visible: no white space, controls or marks that
+aren't drawn, such as U+200F. The one exception is a plain space between two visible characters,
+neither of them a slash, as in `bags/cabin size`. A passage that a store already has keeps its name,
+whatever is in it. Names are compared byte for byte and never merged, so visible letters that look
+alike, such as a Latin and a Cyrillic `a`, still make different names.
+
 ## The files
 `STORE/history` has a checksummed line of JSON for each commit, and `STORE/head` says how much of it
 is committed. Any number of commands can run at once: writers take turns, and readers wait for no
@@ -100,10 +106,11 @@ These are proved, for every history that's in memory:
 
 **Writers**
 - A new transaction is accepted exactly when its bases are the latest, what it removes or names in
-  `after` exists, its translations match versions that have none yet, and it has no invisible text,
-  except on both sides of a pair. Earlier commits never change.
-- No batch adds a pair that's visible in just one language. Which texts count as visible is only
-  tested.
+  `after` exists, its translations match versions that have none yet, the passages that it starts
+  have no hidden character in their names, and it has no invisible text, except on both sides of a
+  pair. Earlier commits never change.
+- No batch adds a pair that's visible in just one language, or starts a passage with a hidden
+  character in its name. Which characters count as visible is only tested.
 - A repeat is always found, gets its old number and adds nothing.
 - A batch is accepted exactly when each line is a repeat, or is accepted after the lines before it.
   It then adds its new lines in order, and nothing else. Otherwise the first refused line is named.
@@ -145,6 +152,7 @@ still held, or what a crash leaves.
   that race.
 
 **Checked at run time.** Every load checks the checksum and number of each commit that it reads, and
-puts it through the rules for accepting one again, except the one against invisible text.
+puts it through the rules for accepting one again, except those against invisible text and hidden
+characters in names.
 
 Nothing checks that a translation means what its source does.

@@ -1,8 +1,6 @@
 // The input of one `commit` command: a transaction on each line.
 import json { Json }
-import ./history {
-  History, Refusal, extends, is_allowed, is_ascending, is_edit, is_legible, is_repeat,
-}
+import ./history { History, Refusal, extends, is_acceptable, is_ascending, is_edit, is_repeat }
 import ./release { is_ready }
 import ./transaction { Transaction, Version, is_plain, is_visible }
 
@@ -110,7 +108,7 @@ pub spec fn is_accepted(commits: [Transaction], lines: [Line], index: Int) -> Bo
   if not 0 <= index < lines.size { return false }
   earlier = with_lines(commits, lines[..index])
   sent = lines[index].transaction
-  is_repeat(earlier, sent) or (is_legible(sent) and is_allowed(earlier, sent))
+  is_repeat(earlier, sent) or is_acceptable(earlier, sent)
 }
 
 pub spec fn is_first_refused(commits: [Transaction], lines: [Line], index: Int) -> Bool {

@@ -1,5 +1,7 @@
 // Every transaction that has been committed, in order, and the rules for accepting another.
-import ./transaction { Change, Passage, Transaction, Translation, Version, is_visible }
+import ./transaction {
+  Change, Passage, Transaction, Translation, Version, hidden_char, is_plain, is_visible,
+}
 
 // Where a translation is: the index of its commit, and its position in that commit.
 data Place { index: Size, position: Size }
@@ -131,6 +133,7 @@ pub type Refusal =
   | blank_author
   | blank_text(passage: Passage)
   | one_language(passage: Passage, version: Version)
+  | hidden_in_name(passage: Passage, character: Char)
 
 pub fn History.new() -> History { History {} }
 
@@ -213,7 +216,7 @@ spec fn are_distinct(translations: [Translation]) -> Bool {
 }
 
 // Whether the transaction may come next after these commits.
-pub spec fn is_allowed(commits: [Transaction], transaction: Transaction) -> Bool {
+spec fn is_allowed(commits: [Transaction], transaction: Transaction) -> Bool {
   (every passage, change in transaction.changes { may_change(commits, passage, change) })
     and (every passage, version in transaction.after { has_version(commits, passage, version) })
     and are_distinct(transaction.translations)
@@ -303,7 +306,7 @@ pub spec fn is_repeat(commits: [Transaction], transaction: Transaction) -> Bool 
 
 // Whether the author and the new texts can be seen. A stored version may be invisible, and then its
 // translation has to be too, so that it neither holds its edit for good nor shows one language.
-pub spec fn is_legible(transaction: Transaction) -> Bool {
+spec fn is_legible(transaction: Transaction) -> Bool {
   is_visible(transaction.author)
     and (every _, change in transaction.changes { not change.to.is_invisible() })
     and every pair in transaction.translations { is_visible(pair.en) == is_visible(pair.ar) }
@@ -326,13 +329,39 @@ fn blank_refusal(transaction: Transaction) -> Refusal? {
   none
 }
 
+// Whether each passage that the transaction starts has a plain name.
+spec fn has_plain_names(commits: [Transaction], transaction: Transaction) -> Bool {
+  every passage, _ in transaction.changes {
+    is_plain(passage.char_list()) or any commit in commits { commit.changes.has(passage) }
+  }
+}
+
+fn History.name_refusal(self, transaction: Transaction) -> Refusal? {
+  claim (result is none) == has_plain_names(@commits, transaction)
+
+  for passage, _ in transaction.changes {
+    if @latest(passage) is none and hidden_char(passage) is some(character) {
+      return :hidden_in_name(passage, character)
+    }
+  }
+
+  none
+}
+
+// Whether a transaction that isn't a repeat may be committed next.
+pub spec fn is_acceptable(commits: [Transaction], transaction: Transaction) -> Bool {
+  is_legible(transaction)
+    and has_plain_names(commits, transaction)
+    and is_allowed(commits, transaction)
+}
+
 // Like `add`, but returns the commit's number, and accepts a repeat without adding it. So a script
-// that never got its answer can send the same transaction again. It also refuses invisible text,
-// which `add` can't, since a load has to accept whatever an earlier release did.
+// that never got its answer can send the same transaction again. It also refuses invisible text and
+// new names with hidden characters, which `add` can't, since a load has to accept whatever an
+// earlier release did.
 pub fn History.commit(edit self, take transaction: Transaction) -> Version {
   spec was_sent = is_repeat(old @commits, old transaction)
-  claim succeeds
-    == (was_sent or (is_legible(old transaction) and is_allowed(old @commits, old transaction)))
+  claim succeeds == (was_sent or is_acceptable(old @commits, old transaction))
   claim if succeeds {
     result <= @commits.size and @commits[result - 1] == old transaction
   }
@@ -342,6 +371,7 @@ pub fn History.commit(edit self, take transaction: Transaction) -> Version {
 
   if @find(transaction) is some(number) { return number }
   if blank_refusal(transaction) is some(reason) { fail reason }
+  if @name_refusal(transaction) is some(reason) { fail reason }
   @add(transaction)
   @size()
 }

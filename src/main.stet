@@ -79,6 +79,8 @@ fn describe(refusal: Refusal) -> Text {
     :blank_text(passage) => "the text of {passage} can't be blank"
     :one_language(passage, version) =>
       "version {version} of {passage} would be blank in one language"
+    :hidden_in_name(passage, character) =>
+      "the new name \"{passage}\" has a hidden character, U+{Int(character).hex(4).upper_ascii()}"
   }
 }
 

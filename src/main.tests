@@ -186,11 +186,48 @@ test "a name with a hidden character doesn't start a second passage" with scenar
     expect commit([starting("bags/fee ")]) == hidden(1, "bags/fee ", "0020")
     expect commit([starting("bags/cabin size"), starting("bags /fee")])
       == hidden(2, "bags /fee", "0020")
+    for (name, code) in [("bags/ fee", "0020"), ("bags/a  b", "0020"), ("bags/a\u{a0}b", "00A0")] {
+      expect commit([starting(name)]) == hidden(1, name, code)
+    }
+
     expect_files(fee_history, fee_head)
 
     weight = `{"author":"sara","changes":{"حقائب/وزن الحقيبة":{"to":{"ar":"\u200f23 كغ"}}}}`
     expect commit([weight, starting("bags/cabin size")])
       == prints([`{"commits":[3,4],"released":[]}`])
+  })
+}
+
+// An earlier release added these to fee_history. MARK stands for U+200F.
+const marked_lines: List<Text> = [
+  `2be890ee {"number":3,"transaction":{"author":"lee","changes":{"bags/feeMARK":{"to":{"en":"Fee 60"}}},"after":{},"translations":[]}}`,
+  `609c95ff {"number":4,"transaction":{"author":"omar","changes":{},"after":{},"translations":[{"passage":"bags/feeMARK","version":3,"en":"Fee 60","ar":"الرسم 60"}]}}`,
+]
+
+fn marked(text: Str) -> Text { text.replace("MARK", "\u{200f}") }
+
+test "a passage that already has a hidden character in its name is used like any other"
+    with scenarios {
+  fifty = `{"passage":"bags/fee","version":1,"en":"Fee 50","ar":"الرسم 50"}`
+  sixty = marked(`{"passage":"bags/feeMARK","version":3,"en":"Fee 60","ar":"الرسم 60"}`)
+  removal = marked(`{"author":"mona","changes":{"bags/feeMARK":{"base":3,"to":"removed"}}}`)
+  history = fee_history + marked_lines.map(line => marked(line))
+  with_files(history, `501b9c35 {"commits":4,"bytes":593}`, () => {
+    expect run_command("s read") == reading(4, ["\"bags\":[{fifty},{sixty}]"])
+    expect commit([starting(`bags/fee\u200f`), removal])
+      == prints([`{"commits":[3,5],"released":[5]}`])
+    expect run_command("s read bags") == reading(5, ["\"bags\":[{fifty}]"])
+
+    expect commit([
+      marked(`{"author":"lee","changes":{"bags/feeMARK":{"base":5,"to":{"en":"Back"}}}}`),
+      marked(`{"author":"lee","changes":{"bags/feeMARK":{"base":6,"to":{"en":"Ten"}}}}`),
+      marked(translate_fee.replace("fee", "feeMARK").replace(":1", ":6").replace("Free", "Back")),
+      marked(`{"author":"lee","changes":{"a/b":{"to":{"en":"B"}}},"after":{"bags/feeMARK":6}}`),
+    ]) == prints([`{"commits":[6,7,8,9],"released":[6]}`])
+
+    // It's no excuse for another such name.
+    expect commit([starting(`bags/fee\u200f/more`)])
+      == hidden(1, `bags/fee\xe2\x80\x8f/more`, "200F")
   })
 }
 

@@ -14,8 +14,15 @@ pub table Slot | passage: Str      | page: Str {
 
 pub type Kind = en | ar | removed
 
+// What may have been pasted in at the end of a name, where it can't be seen.
+pub table Stray    | text: Str  | code: Str {
+  space            | " "        | "0020"
+  no_break_space   | "\u{a0}"   | "00A0"
+  zero_width_space | "\u{200b}" | "200B"
+}
+
 // A base of 0 stands for none.
-pub data Write { slot: Slot, base: Int, kind: Kind, text: Text }
+pub data Write { slot: Slot, base: Int, kind: Kind, text: Text, stray: Stray? = none }
 pub data Pair { slot: Slot, version: Int, en: Text, ar: Text }
 
 pub data Commit {
@@ -38,6 +45,8 @@ fn object(fields: [Text]) -> Text { "\{{fields.join(",")}}" }
 fn array(items: [Text]) -> Text { "[{items.join(",")}]" }
 fn numbers(items: [Int]) -> Text { array(items.map(number => "{number}")) }
 
+fn Write.name(self) -> Text { "{@slot.passage}{@stray?.text else ""}" }
+
 fn Write.field(self) -> Text { "\"{@kind.name}\":\"{@text}\"" }
 
 fn Write.content(self) -> Text {
@@ -46,7 +55,7 @@ fn Write.content(self) -> Text {
 
 fn Write.json(self) -> Text {
   base: Text = if @base == 0 { "" } else { "\"base\":{@base}," }
-  "\"{@slot.passage}\":\{{base}\"to\":{@content()}}"
+  "\"{@name()}\":\{{base}\"to\":{@content()}}"
 }
 
 fn Pair.json(self) -> Text {
@@ -134,6 +143,12 @@ fn Model.public_edits(self) -> List<Int> {
 }
 
 fn Model.refusal(self, commit: Commit) -> Text? {
+  // A model starts empty, so a name with a stray character is always a new one.
+  for write in commit.writes {
+    stray = write.stray else continue
+    return "the new name \"{write.name()}\" has a hidden character, U+{stray.code}"
+  }
+
   for write in commit.writes {
     passage = write.slot.passage
     latest = @versions(write.slot).last()

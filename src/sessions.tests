@@ -1,7 +1,7 @@
 // Runs the real main beside the model, on generated sessions of good, repeated and spoiled commits.
 import server/scenarios { CommandResult, run_command }
 import ./main
-import ./model { Commit, Kind, Model, Pair, Slot, Write, refuses }
+import ./model { Commit, Kind, Model, Pair, Slot, Stray, Write, refuses }
 
 // A u8 picks one of the things that there are at that point, such as a version or a commit.
 type Step =
@@ -19,6 +19,7 @@ type Flaw =
   | older_version
   | newer_version
   | removal
+  | pasted_name(Stray)
   | unknown_after(Slot)
   | swapped_languages
   | pair_twice
@@ -103,6 +104,7 @@ fn spoiled(take commit: Commit, flaw: Flaw) -> Commit {
       :older_version => Write { ..write, base: max(write.base - 1, 0) }
       :newer_version => Write { ..write, base: write.base + 1 }
       :removal => Write { ..write, kind: :removed, text: "" }
+      :pasted_name(stray) => Write { ..write, base: 0, stray }
       else => write
     })
 

@@ -4,7 +4,8 @@ import unicode
 
 pub type Language = en | ar
 
-// A passage is named PAGE/NAME, as in baggage/allowance.
+// A passage is named PAGE/NAME, as in baggage/allowance. Stored names are read as this type too, so
+// the stricter rule for new ones is in History.commit.
 pub type Passage = Text where is_passage(it), "must be PAGE/NAME"
 
 fn is_passage(text: Str) -> Bool {
@@ -30,16 +31,34 @@ pub fn is_visible(text: Str) -> Bool { text.chars.any(c => is_visible_char(c)) }
 
 // Whether a reader can see all of a name: what isn't visible is just a space between two words.
 pub spec fn is_plain(name: [Char]) -> Bool {
-  every at, c in name {
-    is_visible_char(c)
-      or (c == ' '
-        and 0 < at < name.size - 1
-        and is_visible_char(name[at - 1])
-        and is_visible_char(name[at + 1])
-        and name[at - 1] != '/'
-        and name[at + 1] != '/')
-  }
+  every at in 0..name.size { is_visible_char(name[at]) or is_gap(name, at) }
 }
+
+spec fn is_gap(name: [Char], at: Int) -> Bool {
+  0 < at < name.size - 1
+    and name[at] == ' '
+    and is_visible_char(name[at - 1])
+    and is_visible_char(name[at + 1])
+    and name[at - 1] != '/'
+    and name[at + 1] != '/'
+}
+
+// Returns the first character that a new passage's name may not have.
+pub fn hidden_char(passage: Passage) -> Char? {
+  claim (result is none) == is_plain(passage.char_list())
+
+  name = passage.char_list()
+  for at, c in name {
+    invariant every earlier in 0..at { is_visible_char(name[earlier]) or is_gap(name, earlier) }
+
+    if is_visible_char(c) { continue }
+    if c != ' ' or not is_in_word(name.get(at - 1)) or not is_in_word(name.get(at + 1)) { return c }
+  }
+
+  none
+}
+
+fn is_in_word(neighbor: Char?) -> Bool { neighbor is some(c) and is_visible_char(c) and c != '/' }
 
 // Commits are numbered from 1, and a version of a passage has the number of the edit that made it.
 pub type Version = Int where it >= 1
