@@ -339,6 +339,44 @@ test "the log has every commit, or one passage's" with scenarios {
   })
 }
 
+// A store with three commits, and a head from when it had one.
+const cabin_line = `f7fa185c {"number":3,"transaction":{"author":"mona","changes":{"bags/cabin size":{"to":{"en":"55 cm"}}},"after":{},"translations":[]}}`
+
+const old_head = `ad606264 {"commits":1,"bytes":129}`
+
+const write_drop = `{"author":"lee","changes":{"checkin/drop":{"to":{"en":"Drop your bag"}}}}`
+
+fn newer_history() -> List<Text> { fee_history + [cabin_line] }
+
+fn moved(count: Int) -> Text {
+  "tandem: moved {count.with_noun("byte", "bytes")} past the head from `history` to `cut`\n"
+}
+
+test "commits that an older head doesn't cover are moved to cut, and the writer is told"
+    with scenarios {
+  resize = `{"author":"lee","changes":{"bags/cabin size":{"base":3,"to":{"en":"56 cm"}}}}`
+  with_files(newer_history(), old_head, () => {
+    expect commit([resize])
+      == complains(1, "line 1: bags/cabin size is new, so it can't have a base")
+    expect scenarios.read_file("s/cut") is none
+    expect_files(newer_history(), old_head)
+
+    outcome = commit([write_drop])
+    expect scenarios.read_file("s/cut") == text_of(newer_history()[1..])
+    expect outcome
+      == CommandResult { ..prints([`{"commits":[2],"released":[]}`]), stderr: moved(300) }
+  })
+}
+
+test "a commit that can't keep what it would cut changes nothing" with scenarios {
+  with_files(newer_history(), old_head, () => {
+    scenarios.write_file("s/cut/in-the-way", "x\n")
+    outcome = commit([write_drop])
+    expect outcome.exit_code == 3 and outcome.stdout == "" and outcome.stderr.contains("s/cut")
+    expect_files(newer_history(), old_head)
+  })
+}
+
 // Leaves what a writer that was killed halfway would have.
 fn leave_unfinished_write() {
   committed = scenarios.read_file("s/history") else panic("the store has a history")
