@@ -391,6 +391,22 @@ test "whatever fails, a batch is saved whole or not at all" with scenarios {
   })
 }
 
+test "whatever fails, what was past the head is still in the history, or else is in cut"
+    with scenarios {
+  tail = text_of(newer_history()[1..])
+  earlier = each("", "an earlier cut\n")
+  with_files(newer_history(), old_head, () => {
+    if earlier != "" { scenarios.write_file("s/cut", earlier) }
+    simulate(() => { _ = commit([write_drop]) })
+    if each(false, true) { expect commit([write_drop]).exit_code == 0 }
+    power_loss()
+
+    cut = scenarios.read_file_bytes("s/cut") else []
+    expect cut.starts_with(earlier)
+    if not cut.contains(tail) { expect_files(newer_history(), old_head) }
+  })
+}
+
 test "whatever fails, init makes a whole store or none" with scenarios {
   scenarios.run(main, autostart: false, () => check_all_or_nothing("s init", reads: ["s read"]))
 }

@@ -26,11 +26,27 @@ fn history_file(folder: Path) -> Path { "{folder}/history" }
 
 fn head_file(folder: Path) -> Path { "{folder}/head" }
 
+fn cut_file(folder: Path) -> Path { "{folder}/cut" }
+
 // With the slash, a lock is on the folder itself, and makes no file if that's missing.
 fn lock_path(folder: Path) -> Path { "{folder}/" }
 
 // Whether this run has taken the lock that keeps out every other writer of the store.
 spec fn has_turn(folder: Path) -> Bool { io.lock(lock_path(folder), shared: false) returned _ }
+
+// Whether this run has read the log's bytes from `start` on, added just those to `cut`, with a
+// newline if they lack one, and synced them.
+spec fn has_kept(folder: Path, log: io.Appender, start: Size) -> Bool {
+  any io.File.read_exact(file, at, count) returned some(tail) {
+    file.name == log.file.name
+      and at == start
+      and at + count == log.size
+      and any io.Appender.sync(cut) returned _ {
+        cut.file.name == cut_file(folder).display()
+          and cut.added == tail + if tail.last() == '\n' { [] } else { ['\n'] }
+      }
+  }
+}
 
 // Makes an empty store, unless the folder already has one.
 pub fn create(folder: Path) {
@@ -69,6 +85,19 @@ pub fn update<T: Owned, E>(folder: Path, change: fn(edit History) -> T fails E) 
   // A head never covers bytes that a power cut could lose, and success means that it's saved.
   claim before save_head(_, _) { append returned _ }
   claim if succeeds { save_head returned _ }
+
+  // Whatever is cut off is already safe in `cut`, and a writer has no other way to lose it.
+  claim before io.Appender.cut_to(log, size) { log.size <= size or has_kept(folder, log, size) }
+  claim never uses files except [
+    files.read,
+    io.lock,
+    io.sync,
+    io.open_appender,
+    io.Appender.add,
+    io.Appender.sync,
+    io.Appender.cut_to,
+    save_head,
+  ]
 
   // A writer waits for its turn before it looks at the store.
   claim before read_head(_) { has_turn(folder) }

@@ -46,6 +46,28 @@ test "an unfinished write is ignored, even if its line is whole, and then writte
   expect load("s").commits == first_commits() + [next_commit()]
 }
 
+// The bytes as `cut` should have them.
+fn ended(bytes: [u8]) -> List<u8> {
+  concat([bytes, if bytes.is_empty() or bytes.ends_with("\n") { "" } else { "\n" }])
+}
+
+test "whatever is past the head is added to whatever cut has" (
+  earlier: List<u8>?,
+  tails: List<List<u8>>,
+) {
+  fill()
+  if earlier is some(bytes) { io.save("s/cut", bytes) }
+  var expected = copy earlier
+  for tail in tails {
+    committed = io.read("s/history")
+    io.save("s/history", committed + tail)
+    add([])
+    if not tail.is_empty() { expected = concat([expected else [], ended(tail)]) }
+    expect Fs.files.get("s/cut") == expected
+    expect io.read("s/history") == committed
+  }
+}
+
 test "any changed byte or lost end is reported, and nothing is written over it" {
   fill()
   for name in ["history", "head"] {
