@@ -1,9 +1,7 @@
 # Notes
 
 ## Open questions
-- **Should a commit keep what it finds past the head?** Here it cuts that off as an unfinished write.
-  An older `head` that's put back beside a newer `history` looks the same, so the next commit drops
-  the later commits for good, and reuses their numbers. It could save the cut bytes in a third file.
+None.
 
 ## Rules that must always hold
 1. A reader never gets a passage paired with a translation of a different version.
@@ -13,7 +11,8 @@
 5. Every held edit is listed with what holds it back.
 6. A commit is saved whole or not at all. Once anyone has been told of it, no crash loses it.
 7. No new passage has a name with a hidden character in it.
-8. Every store that an earlier release opened still opens, and reads the same.
+8. A commit never destroys a byte of `history`: whatever it cuts off is already safe in `cut`.
+9. Every store that an earlier release opened still opens, and reads the same.
 
 ## Other rules
 - An edit builds on every earlier edit of a passage that it changes, and every edit whose version of
@@ -47,5 +46,11 @@
   released.
 - `init` leaves an existing store as it is. A history that isn't empty counts as one, even with no
   head.
+- A batch of nothing but repeats also moves what's past the head to `cut`.
+- The number of bytes moved leaves out the newline that may be added. A commit that moves them and
+  then fails still reports them. One that's killed may not.
+- If a write to `history` or `cut` fails, the commit takes back just what it was writing, and never
+  anything that the file had before. A first `cut` may then be left empty.
+- A `cut` that's a link to `history`, to `head` or out of the store's folder can't keep anything.
 - The author is whoever a transaction says. Who may commit is up to the permissions of the folder
-  and of both its files, which `init` makes by the umask.
+  and of its files. `init` makes two by the umask, and a new `cut` gets those of `history`.

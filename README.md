@@ -83,9 +83,15 @@ alike, such as a Latin and a Cyrillic `a`, still make different names.
 ## The files
 `STORE/history` has a checksummed line of JSON for each commit, and `STORE/head` says how much of it
 is committed. Any number of commands can run at once: writers take turns, and readers wait for no
-lock. To back up a store that's in use, copy `head` first. Restore both files together, since the
-next commit cuts off whatever an older `head` doesn't cover. Damage is reported and never repaired,
-but `--at` still reads the commits before a damaged one.
+lock. To back up a store that's in use, copy `head` first. Restore both files together. Damage is
+reported and never repaired, but `--at` still reads the commits before a damaged one.
+
+What `head` doesn't cover may be an unfinished write, or commits that are newer than a restored
+`head`. The next commit cuts it off `history` and reuses its numbers, but first adds those bytes to
+the end of `STORE/cut`, with a newline if they don't end in one, and syncs them. It says on standard
+error how many it moved. If it can't keep them, it exits with 3 and changes neither `history` nor
+`head`. After a crash, `cut` may have some of them twice. No command reads or shortens `cut`: it's
+there for the store's owner, who may delete it.
 
 Each command reads the whole history into memory. With 200,000 short commits (33 MB), `read` took
 0.2 s and 85 MB.
@@ -132,14 +138,17 @@ These are proved of the calls that reach the files:
   head. `init` saves files only after it has found the history empty or missing.
 - No part of a refused batch is written. The history that a commit saves begins with the one that
   it loaded, and the file is cut back only to the end that the head gave.
+- Before `commit` cuts the history back, it has read the bytes that would go, added just those and
+  their newline to `cut`, and synced it. It never cuts `cut` back, and a refused batch doesn't touch
+  it. That leaves out the file library's undoing of a write that has just failed.
 - `commit` syncs the history after its last write or cut, and before it replaces the head, which it
   saves durably. The folder is synced after each head is read.
 - `--at N` loads exactly N commits.
 
 **Where the proofs stop.** They begin with parsed transactions and a loaded history, and cover calls
 that return, so they don't rule out a panic. Except for `read`, they end with the rows or the receipt,
-before those become JSON. They don't say which bytes are written or read back, that the lock is
-still held, or what a crash leaves.
+before those become JSON. They don't say which bytes are written to `history` and `head` or read
+back, that the lock is still held, or what a crash leaves.
 
 **Only tested**
 - The whole command is compared with an independent model, on generated sessions of good, repeated
@@ -147,7 +156,9 @@ still held, or what a crash leaves.
   JSON, the order of pages, drafts and jobs, a blocker's author, the reason for a refusal, `log`, and
   that `--at N` gives what was shown just after commit N.
 - Saving and loading are tried with simulated kills, power cuts, failing disks, damaged bytes, forged
-  lines, a store from the first release, and commands that run at once.
+  lines, a store from the first release, and commands that run at once. So is `cut`, along with the
+  line that reports it. One run of faults isn't survived: if a sync of `cut` fails and that write
+  can't be undone, a later power cut can lose up to 4 KB of what's added to it next.
 - Malformed input has example tests. A script runs histories of 200,000 commits, and real writers
   that race.
 

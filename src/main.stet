@@ -12,6 +12,7 @@ import ./views
 // saved.
 claim never uses files except [store.create, store.update, store.load]
 claim before store.append(_, _, _) { batch.commit returned _ and batch.commit never failed }
+claim before store.keep(_, _, _) { batch.commit returned _ and batch.commit never failed }
 
 // Keeps pages in Arabic and English, and gives readers only what agrees in both.
 data Options { store: cli.File, command: Command }
@@ -56,7 +57,18 @@ fn run(folder: Path, command: Command) -> Text {
     :commit => {
       // The input is read first, so that a slow script doesn't keep other writers waiting.
       lines = batch.parse(io.read_stdin())
-      views.json_lines([store.update(folder, (edit history) => batch.commit(edit history, lines))])
+      var moved: Size = 0
+      receipt = store.update(
+        folder,
+        edit moved,
+        (edit history) => batch.commit(edit history, lines),
+      ) catch e {
+        report_cut(moved)
+        fail e
+      }
+
+      report_cut(moved)
+      views.json_lines([receipt])
     }
     :read(pages, when) => views.read(store.load(folder, when.at), pages)
     :drafts(pages, when) => views.json_lines(views.drafts(store.load(folder, when.at), pages))
@@ -89,6 +101,12 @@ fn report(outcome: Outcome, message: Str) -> u8 {
   io.report(outcome.exit_code, "tandem: {system.unquoted_line(message)}")
 }
 
+fn report_cut(moved: Size) {
+  if moved == 0 { return }
+  unit: LogLine = if moved == 1 { "byte" } else { "bytes" }
+  Log.line("tandem: moved {moved} {unit} past the head from `history` to `cut`")
+}
+
 fn main() -> u8 {
   options = cli.read<Options>("tandem") catch e { return cli.report(e) }
   output = run(options.store.path(), options.command) catch e {
@@ -103,6 +121,8 @@ fn main() -> u8 {
       store.Problem(:bad_head) => report(:failed, "the store's head file is damaged or missing")
       store.Problem(:bad_commit(number)) =>
         report(:failed, "the store's history is damaged at commit {number}")
+      store.Problem(:linked_cut) =>
+        report(:failed, "the store's `cut` is a link to its history or head")
       io.Error(reason) => report(:failed, "{reason}")
     }
   }

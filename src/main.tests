@@ -349,7 +349,7 @@ const write_drop = `{"author":"lee","changes":{"checkin/drop":{"to":{"en":"Drop 
 fn newer_history() -> List<Text> { fee_history + [cabin_line] }
 
 fn moved(count: Int) -> Text {
-  "tandem: moved {count.with_noun("byte", "bytes")} past the head from `history` to `cut`\n"
+  "tandem: moved {count} bytes past the head from `history` to `cut`\n"
 }
 
 test "commits that an older head doesn't cover are moved to cut, and the writer is told"
@@ -365,6 +365,29 @@ test "commits that an older head doesn't cover are moved to cut, and the writer 
     expect scenarios.read_file("s/cut") == text_of(newer_history()[1..])
     expect outcome
       == CommandResult { ..prints([`{"commits":[2],"released":[]}`]), stderr: moved(300) }
+
+    // Now there's nothing to cut.
+    expect commit([write_drop]) == prints([`{"commits":[2],"released":[]}`])
+    expect scenarios.read_file("s/cut") == text_of(newer_history()[1..])
+  })
+}
+
+test "the newline that ends a cut isn't counted, and a repeat cuts too" with scenarios {
+  with_store([write_fee], () => {
+    expect scenarios.read_file("s/cut") is none
+    leave_unfinished_write()
+    expect commit([write_fee]).stderr == moved(1100)
+    expect scenarios.read_file("s/cut") == "unfinished ".repeat(100) + "\n"
+  })
+}
+
+test "a commit that fails after it has cut still says what it moved" with scenarios {
+  with_files(newer_history(), old_head, () => {
+    scenarios.main_host().edit_disk((edit disk) => { disk.max_file_size = 500 })
+    outcome = commit([write_drop.replace("Drop", "Drop ".repeat(100))])
+    expect outcome.exit_code == 3 and outcome.stderr.starts_with(moved(300))
+    expect scenarios.read_file("s/cut") == text_of(newer_history()[1..])
+    expect_files(newer_history()[..1], old_head)
   })
 }
 
@@ -387,7 +410,11 @@ test "whatever fails, a batch is saved whole or not at all" with scenarios {
   with_store([write_fee], () => {
     if each(false, true) { leave_unfinished_write() }
     input = [translate_fee, translate_pay, raise_fee].join("\n")
-    check_all_or_nothing("s commit", input: input, reads: ["s read", "s log"])
+
+    // A second try moves what the first left unfinished, so `cut` may differ. The next test has it.
+    check_all_or_nothing("s commit", input: input, reads: ["s read", "s log"], ignored_files: [
+      "s/cut",
+    ])
   })
 }
 
@@ -485,6 +512,16 @@ test "of translators who race to finish an edit, none is overwritten and one is 
 
     desk = desk_page.replace("Pay", if results[1] == late { "Settle" } else { "Pay" })
     expect run_command("s read") == reading(3, [bags_page, desk])
+  })
+}
+
+test "of writers who race past an older head, one moves the bytes and is told" with scenarios {
+  with_files(newer_history(), old_head, () => {
+    results =
+      simulate(only: [], () => tasks.map_index(3, index => commit([starting("new/{index}")])))
+    expect results.all(result => result.exit_code == 0)
+    expect results.map(result => result.stderr).join("") == moved(300)
+    expect scenarios.read_file("s/cut") == text_of(newer_history()[1..])
   })
 }
 

@@ -1,11 +1,13 @@
-// Keeps a history in a folder, in two files:
+// Keeps a history in a folder, in these files:
 //
-// - `history` has a line for each commit, and is only ever added to.
+// - `history` has a line for each commit.
 // - `head` says how much of that file is committed. Replacing it is what commits a batch, so
-//   anything past that point is an unfinished write, and any flaw before it is damage.
+//   any flaw before that point is damage. What's past it may be an unfinished write, or commits
+//   that are newer than a restored head.
+// - `cut` gets whatever a writer finds past that point. It's for the owner, and is never read.
 //
-// Each line of either file is a checksum, a space and some JSON. Writers take turns. Readers take
-// no lock, since the bytes that a head covers never change.
+// Each line of `history` and `head` is a checksum, a space and some JSON. Writers take turns.
+// Readers take no lock, since the bytes that a head covers never change.
 import crc
 import io
 import json { Json }
@@ -18,7 +20,7 @@ Head is Json { is_saved = true }
 pub data Record { number: Version, transaction: Transaction }
 pub Record is Json { is_saved = true }
 
-pub type Problem = not_a_store | bad_head | bad_commit(number: Int)
+pub type Problem = not_a_store | bad_head | bad_commit(number: Int) | linked_cut
 
 pub data NoSuchCommit { number: Int, last: Size }
 
@@ -80,11 +82,24 @@ pub fn load(folder: Path, at: Size? = none) -> History {
   replay(folder, head, count)
 }
 
-// Lets `change` add commits to the history, and saves them all, or none if it fails.
-pub fn update<T: Owned, E>(folder: Path, change: fn(edit History) -> T fails E) -> T {
+// Lets `change` add commits to the history, and saves them all, or none if it fails. If it moves
+// bytes to `cut`, it sets `moved` to their number, even if it goes on to fail.
+pub fn update<T: Owned, E>(
+  folder: Path,
+  edit moved: Size,
+  change: fn(edit History) -> T fails E,
+) -> T {
   // A head never covers bytes that a power cut could lose, and success means that it's saved.
   claim before save_head(_, _) { append returned _ }
   claim if succeeds { save_head returned _ }
+
+  // Only what no head covers is ever cut off, and never the new lines or any of `cut`.
+  claim before io.Appender.cut_to(log, size) {
+    log.file.name == history_file(folder).display()
+      and last read_head returned found
+      and size == found.bytes
+      and append never called
+  }
 
   // Whatever is cut off is already safe in `cut`, and a writer has no other way to lose it.
   claim before io.Appender.cut_to(log, size) { log.size <= size or has_kept(folder, log, size) }
@@ -92,6 +107,7 @@ pub fn update<T: Owned, E>(folder: Path, change: fn(edit History) -> T fails E) 
     files.read,
     io.lock,
     io.sync,
+    io.create_new,
     io.open_appender,
     io.Appender.add,
     io.Appender.sync,
@@ -124,31 +140,52 @@ pub fn update<T: Owned, E>(folder: Path, change: fn(edit History) -> T fails E) 
   head = read_head(folder)
   var history = replay(folder, head, head.commits)
   outcome = change(edit history)
-  bytes = append(folder, head, history)
+
+  var log = io.open_appender(history_file(folder))
+  excess = log.size - head.bytes
+  if excess > 0 { keep(folder, log, head.bytes) }
+  log.cut_to(head.bytes)
+  moved = excess
+
+  bytes = append(edit log, head, history)
   save_head(folder, Head { commits: history.size(), bytes })
   outcome
 }
 
-// Writes the commits that `head` doesn't cover yet, and returns the file's new size.
-fn append(folder: Path, head: Head, history: History) -> Size {
-  // An unfinished write is cut off, then the lines are added, and the sync comes last.
-  claim before io.Appender.add(_, _) {
-    io.Appender.cut_to returned _ and io.Appender.sync never called
+// Adds the log's bytes from `start` on to the end of `cut`, durably.
+fn keep(folder: Path, log: io.Appender, start: Size) {
+  claim if succeeds { has_kept(folder, log, start) }
+
+  var tail = log.file.read_exact(start, log.size - start) else fail log.file.error(:changed)
+  if tail.last() != '\n' { tail.push('\n') }
+
+  // A link to one of the store's other files would keep nothing.
+  path = cut_file(folder)
+  if io.is_same_file(path, history_file(folder)) or io.is_same_file(path, head_file(folder)) {
+    fail Problem.linked_cut
   }
 
+  // It gets the history's permissions, so that the same people can read it and add to it.
+  _ = io.create_new(path, replacing: history_file(folder)) catch io.Error { reason: :exists, .. } {}
+  var cut = io.open_appender(path)
+  cut.add(tail)
+  cut.sync()
+}
+
+// Writes the commits that `head` doesn't cover yet, and returns the file's new size.
+fn append(edit log: io.Appender, head: Head, history: History) -> Size {
+  // The lines go just where the head ends, nothing cuts them off, and the sync comes last.
+  proved require log.size == head.bytes
+  claim io.Appender.cut_to never called
+  claim before io.Appender.add(_, _) { io.Appender.sync never called }
   claim before io.Appender.sync(_) { io.Appender.add returned _ }
   claim if succeeds { io.Appender.sync returned _ }
-
-  // Only what no head covers is ever cut off, and never the new lines.
-  claim before io.Appender.cut_to(_, size) { size == head.bytes and io.Appender.add never called }
 
   var lines = ""
   for index in head.commits..history.size() {
     lines.add(seal(json.encode(Record { number: index + 1, transaction: history.commits[index] })))
   }
 
-  var log = io.open_appender(history_file(folder))
-  log.cut_to(head.bytes)
   log.add(lines)
   log.sync()
   log.size

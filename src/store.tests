@@ -11,7 +11,12 @@ fn first_commits() -> List<Transaction> {
 fn next_commit() -> Transaction { editing([("bags/fee", 1, :removed)]) }
 
 fn add(transactions: [Transaction]) {
-  update("s", (edit history) => for transaction in transactions { history.add(transaction) })
+  var moved: Size = 0
+  update(
+    "s",
+    edit moved,
+    (edit history) => for transaction in transactions { history.add(transaction) },
+  )
 }
 
 fn fill() {
@@ -66,6 +71,37 @@ test "whatever is past the head is added to whatever cut has" (
     expect Fs.files.get("s/cut") == expected
     expect io.read("s/history") == committed
   }
+}
+
+// Returns the history's bytes, which now go on past the head.
+fn fill_past_head() -> List<u8> {
+  fill()
+  history = concat([io.read("s/history"), "saved work\n"])
+  io.save("s/history", history)
+  history
+}
+
+test "nothing is cut if the disk can't keep it, and the next try keeps it through a power cut" {
+  history = fill_past_head()
+  head = io.read("s/head")
+  io.save("s/cut", "earlier\n")
+  if each(true, false) { Fs.free_bytes = 5 } else { Fs.syncs_before_failure = 1 }
+  expect add([next_commit()]) fails io.Error { .. }
+  expect io.read("s/history") == history and io.read("s/head") == head
+  expect io.read_text("s/cut") == "earlier\n"
+
+  (Fs.free_bytes, Fs.syncs_before_failure) = (1_000_000, none)
+  add([next_commit()])
+  Disk.restart(0)
+  expect io.read_text("s/cut") == "earlier\nsaved work\n"
+}
+
+test "a cut that's a link to the history or the head keeps nothing, so nothing is cut" {
+  history = fill_past_head()
+  head = io.read("s/head")
+  file_details.make_symlink(each("history", "head"), "s/cut")
+  expect add([next_commit()]) fails Problem.linked_cut
+  expect io.read("s/history") == history and io.read("s/head") == head
 }
 
 test "any changed byte or lost end is reported, and nothing is written over it" {

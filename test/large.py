@@ -5,6 +5,7 @@ import os
 import subprocess
 import time
 from concurrent.futures import ThreadPoolExecutor
+from pathlib import Path
 
 SIZE = 100_000
 
@@ -61,6 +62,19 @@ def wide_edit():
     assert len(rows("wide", "drafts")) == SIZE
 
 
+def older_head():
+    """The head of an empty store is restored beside a long history, which all goes to `cut`."""
+    rows("restored", "init")
+    head, history, cut = (Path("restored", name) for name in ("head", "history", "cut"))
+    empty = head.read_bytes()
+    edits = [change(f"bags/fee for bag {number}", None, "Free") for number in range(2 * SIZE)]
+    rows("restored", "commit", transactions=edits)
+    saved = history.read_bytes()
+    head.write_bytes(empty)
+    assert rows("restored", "commit", transactions=edits[-1:]) == [{"commits": [1], "released": []}]
+    assert cut.read_bytes() == saved
+
+
 def racing_editors():
     """A hundred editors, four at a time, each add one to a number, and try again if refused."""
     rows("race", "init")
@@ -83,4 +97,5 @@ def racing_editors():
 
 long_chain()
 wide_edit()
+older_head()
 racing_editors()

@@ -21,3 +21,15 @@ expect_output "$("$PROGRAM" site read bags)" '{"snapshot":2,"pages":{"bags":['"$
 code=0
 commit '{"author":"lee","changes":{"bags/fee":{"to":{"en":"Ten"}}}}' 2> /dev/null || code=$?
 expect_output "$code" 1
+
+# An older head is restored. What the next commit cuts off is kept, and is as private as it was.
+cp site/head old-head
+commit '{"author":"lee","changes":{"bags/fee":{"base":1,"to":{"en":"Ten"}}}}' > /dev/null
+saved=$(tail -n 1 site/history)
+cp old-head site/head
+chmod 600 site/history
+expect_output "$(commit '{"author":"lee","changes":{"a/b":{"to":{"en":"B"}}}}' 2> errors)" \
+  '{"commits":[3],"released":[]}'
+expect_output "$(cat errors)" 'tandem: moved 134 bytes past the head from `history` to `cut`'
+expect_output "$(cat site/cut)" "$saved"
+expect_output "$(ls -l site/cut | cut -c 1-10)" -rw-------
