@@ -91,6 +91,8 @@ pub fn update<T: Owned, E>(
 ) -> T {
   // A head never covers bytes that a power cut could lose, and success means that it's saved.
   claim before save_head(_, _) { append returned _ }
+  claim before append(log, _, _) { log.file.name == history_file(folder).display() }
+  claim before io.Appender.add(_, _) { append never returned _ }
   claim if succeeds { save_head returned _ }
 
   // Only what no head covers is ever cut off, and never the new lines or any of `cut`.
