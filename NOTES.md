@@ -5,21 +5,33 @@ None.
 
 ## Rules that must always hold
 1. A reader never gets a passage paired with a translation of a different version.
-2. Passages that were changed in one transaction become public together.
-3. An edit is public as soon as it and everything it builds on are fully translated, and no sooner.
+2. Passages that were changed in one transaction become public together, with a replacement standing
+   in for what it replaced.
+3. An edit is public exactly when neither it nor any edit that it waits for, however indirectly, lacks
+   a translation that's needed. It waits for what it builds on, and for what replaced its texts. So
+   one that's fully translated, along with all that it builds on, is never held.
 4. Nobody overwrites an edit that they haven't seen, or another translator's work.
 5. Every held edit is listed with what holds it back.
 6. A commit is saved whole or not at all. Once anyone has been told of it, no crash loses it.
 7. No new passage has a name with a hidden character in it.
 8. A commit never destroys a byte of `history`: whatever it cuts off is already safe in `cut`.
 9. Every store that an earlier release opened still opens, and reads the same.
+10. Readers never get a replaced version, in any snapshot. Its edit and the edit that replaced it
+    become public in the same commit.
+11. No commit takes a released edit back.
 
 ## Other rules
 - An edit builds on every earlier edit of a passage that it changes, and every edit whose version of
   a passage it names in `after`. Being on the same page isn't enough.
-- For now, a held edit can't be skipped or withdrawn. If edit 2 rewrites a passage that edit 1 left
-  untranslated, edit 1 still needs its translation. To keep edit 1's wording from readers, translate
-  edit 2 first, or both in one commit. Even a removal waits for an earlier held edit of its passage.
+- A change with `"replace":true` replaces each earlier version of its passage that, just then, has
+  text, has no translation and isn't replaced already. Such a version needs no translation and can't
+  be given one. Without `replace`, a rewrite or a removal still waits for those translations.
+- `replace` is `true` or `false`. Anything else there is malformed, even `null`.
+- A replaced version is refused as replaced even if the translation misquotes its text. As with any
+  refusal, the translator's other pairs in that batch aren't saved either.
+- `replaced` and `replaced_by` sort whole names, byte for byte, as `untranslated` does.
+- `replaced_by` and a refusal name the edit that replaced the version, even if that edit's text has
+  been replaced since.
 - For now, a translation is corrected only by a new edit: commit the better wording, and translate
   it back.
 - A translator's commit is saved whole, but each edit that it completes is released as soon as that
@@ -37,13 +49,13 @@ None.
   message gives the first such character's code, as in U+200F.
 - `after` may name any version that exists, and needn't name the latest.
 - Only a passage that has text can be removed. To bring it back, use the removal as the base.
-- Any change to a text needs a translation, even one that repeats earlier wording.
+- Any change to a text needs a translation until it's replaced, even one that repeats earlier wording.
 - `read` fails, and prints nothing, if any page that it names has no public passage. `drafts` and
   `log` print nothing for a name that they don't know.
 - `commit` skips blank lines, and refuses input that has no transaction.
-- A repeated transaction has to match in everything, including its author and the order of its
-  translations, but not the order of an object's keys. Its receipt lists only what the repeat itself
-  released.
+- A repeated transaction has to match in everything, including its author, `replace` and the order of
+  its translations, but not the order of an object's keys. A `replace` that's false matches none at
+  all. A repeat releases and replaces nothing, so it adds only its number to a receipt.
 - `init` leaves an existing store as it is. A history that isn't empty counts as one, even with no
   head.
 - A batch of nothing but repeats also moves what's past the head to `cut`.
