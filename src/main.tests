@@ -339,6 +339,32 @@ test "the log has every commit, or one passage's" with scenarios {
   })
 }
 
+// The edit, with this JSON as the `replace` of its last change.
+fn with_replace(line: Str, value: Str) -> Text {
+  "{line.trim_suffix("}}}")},\"replace\":{value}}}}"
+}
+
+test "replace is logged only if it's true, and a repeat has to match in it" with scenarios {
+  is_replacing = each(false, true)
+  (sent, other) =
+    (with_replace(raise_fee, "{is_replacing}"), with_replace(raise_fee, "{not is_replacing}"))
+  with_store([write_fee, translate_fee, sent], () => {
+    shown = if is_replacing { `,"replace":true` } else { "" }
+    expect run_command("s log").stdout.lines()[2]
+      == `{"number":3,"transaction":{"author":"mona","changes":{"bags/fee":{"base":1,"to":{"en":"Ten"}SHOWN}},"after":{},"translations":[]}}`.replace(
+        "SHOWN",
+        shown,
+      )
+
+    repeated = prints([`{"commits":[3],"released":[]}`])
+    stale = complains(1, "line 1: the base of bags/fee must be its latest version, 3")
+    expect commit([sent]) == repeated
+    expect commit([other]) == stale
+    expect commit([raise_fee]) == if is_replacing { stale } else { repeated }
+    expect commit([with_replace(raise_fee, each(`"true"`, "1"))]).exit_code == 2
+  })
+}
+
 // A store with three commits, and a head from when it had one.
 const cabin_line = `f7fa185c {"number":3,"transaction":{"author":"mona","changes":{"bags/cabin size":{"to":{"en":"55 cm"}}},"after":{},"translations":[]}}`
 

@@ -74,7 +74,11 @@ pub fn Content.is_invisible(self) -> Bool {
 }
 
 // `base` is the version that the editor read, or none for a passage that has never existed.
-pub data Change { base: Version? = none, to: Content }
+// `replace` asks for the passage's earlier texts to be dropped if they're still untranslated.
+pub data Change { base: Version? = none, to: Content, replace: Bool = false }
+
+// A change that doesn't use `replace` is saved and logged without it.
+pub Change is Json { omits_defaults = true }
 
 // One version of a passage in both languages. One text is what the translator read, and the other
 // is what they wrote.

@@ -31,6 +31,9 @@ test "a malformed transaction is refused, with the reason" {
     (`{"author":"a","changes":{"p/a":{"to":{"en":"x","ar":"y"}}}}`, "p/a"),
     (`{"author":"a","changes":{"p/a":{"base":0,"to":"removed"}}}`, "base"),
     (`{"author":"a","changes":{"p/a":{"bsae":1,"to":"removed"}}}`, "bsae"),
+    (`{"author":"a","changes":{"p/a":{"to":"removed","replace":"true"}}}`, "replace"),
+    (`{"author":"a","changes":{"p/a":{"to":"removed","replace":1}}}`, "replace"),
+    (`{"author":"a","changes":{"p/a":{"to":"removed","replace":null}}}`, "replace"),
     (`{"author":"a","changes":{"p":{"to":"removed"}}}`, "PAGE/NAME"),
     (`{"author":"a","changes":{"/a":{"to":"removed"}}}`, "PAGE/NAME"),
     (`{"author":"a","changes":{"p/":{"to":"removed"}}}`, "PAGE/NAME"),
