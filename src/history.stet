@@ -11,6 +11,8 @@ pub type History {
   pub readonly commits: List<Transaction> = [],
   // Each passage's versions, oldest first.
   versions: Map<Passage, List<Version>> = Map(),
+  // Just those that were committed with `replace`.
+  replacing: Map<Passage, List<Version>> = Map(),
   translated: Map<(Passage, Version), Place> = Map(),
 }
   // A passage's versions form one line: each was written by someone who read the one before it.
@@ -30,9 +32,12 @@ pub type History {
     every translation in commit.translations { matches_source(@commits, translation) }
   }
 
-  // The two indexes agree with the commits. It follows that no version is translated twice.
+  // The indexes agree with the commits. It follows that no version is translated twice.
   claim every passage: Passage {
     lists_versions(@commits, passage, versions_of(@versions, passage))
+  }
+  claim every passage: Passage {
+    lists_replacing(@commits, passage, versions_of(@replacing, passage))
   }
   claim every index, commit in @commits {
     every position, translation in commit.translations {
@@ -89,6 +94,16 @@ spec fn lists_versions(commits: [Transaction], passage: Passage, versions: [Vers
     and is_ascending(versions)
 }
 
+spec fn lists_replacing(commits: [Transaction], passage: Passage, versions: [Version]) -> Bool {
+  (every version in versions { is_replacing(commits, passage, version) })
+    and (every number in 1..=commits.size {
+      if is_replacing(commits, passage, number) {
+        any version in versions { version == number }
+      }
+    })
+    and is_ascending(versions)
+}
+
 // Whether the versions are oldest first, with none repeated.
 pub spec fn is_ascending(versions: [Version]) -> Bool {
   every later, version in versions {
@@ -118,6 +133,29 @@ pub spec fn is_translated(commits: [Transaction], passage: Passage, version: Int
   }
 }
 
+pub spec fn is_replacing(commits: [Transaction], passage: Passage, version: Int) -> Bool {
+  has_version(commits, passage, version) and commits[version - 1].changes[passage].replace
+}
+
+// Whether the later edit replaced this version. A replaced version can't be translated, so one that
+// has a translation had it in time, and one that has none went to the first `replace` after it.
+pub spec fn is_replaced_by(
+  commits: [Transaction],
+  passage: Passage,
+  version: Int,
+  later: Int,
+) -> Bool {
+  has_text(commits, passage, version)
+    and not is_translated(commits, passage, version)
+    and version < later
+    and is_replacing(commits, passage, later)
+    and every between in version + 1..later { not is_replacing(commits, passage, between) }
+}
+
+pub spec fn is_replaced(commits: [Transaction], passage: Passage, version: Int) -> Bool {
+  any later in 1..=commits.size { is_replaced_by(commits, passage, version, later) }
+}
+
 fn key_of(translation: Translation) -> (Passage, Version) {
   claim result.0 == translation.passage and result.1 == translation.version
 
@@ -130,6 +168,7 @@ pub type Refusal =
   | no_such_version(passage: Passage, version: Version)
   | different_source(passage: Passage, version: Version)
   | already_translated(passage: Passage, version: Version)
+  | replaced(passage: Passage, version: Version, later: Version)
   | blank_author
   | blank_text(passage: Passage)
   | one_language(passage: Passage, version: Version)
@@ -168,6 +207,18 @@ pub fn History.translation(self, passage: Passage, version: Version) -> read Tra
   @commits[place.index].translations[place.position]
 }
 
+// Returns the edit that replaced this version of the passage, if one did.
+pub fn History.replacement(self, passage: Passage, version: Version) -> Version? {
+  claim (result is not none) == is_replaced(@commits, passage, version)
+  claim every later: Version {
+    (result == later) == is_replaced_by(@commits, passage, version, later)
+  }
+
+  later = try first_after(try @replacing.get(passage), version)
+  source = try @change(passage, version)
+  if source.to is :removed or @translated.has((passage, version)) { none } else { later }
+}
+
 fn History.change_refusal(self, passage: Passage, change: Change) -> Refusal? {
   claim (result is none) == may_change(@commits, passage, change)
 
@@ -183,6 +234,7 @@ fn History.change_refusal(self, passage: Passage, change: Change) -> Refusal? {
 fn History.translation_refusal(self, translation: Translation) -> Refusal? {
   (passage, version) = key_of(translation)
   source = @change(passage, version) else return :no_such_version(passage, version)
+  if @replacement(passage, version) is some(later) { return :replaced(passage, version, later) }
   if not translation.was_made_from(source.to) { return :different_source(passage, version) }
   if @translated.has((passage, version)) { return :already_translated(passage, version) }
   none
@@ -191,7 +243,9 @@ fn History.translation_refusal(self, translation: Translation) -> Refusal? {
 fn History.translations_refusal(self, translations: [Translation]) -> Refusal? {
   claim (result is none)
     == (are_distinct(translations) and every translation in translations {
-      matches_source(@commits, translation) and not @translated.has(key_of(translation))
+      matches_source(@commits, translation)
+        and not @translated.has(key_of(translation))
+        and not is_replaced(@commits, translation.passage, translation.version)
     })
 
   var seen = Set<(Passage, Version)>()
@@ -223,6 +277,7 @@ spec fn is_allowed(commits: [Transaction], transaction: Transaction) -> Bool {
     and every translation in transaction.translations {
       matches_source(commits, translation)
         and not is_translated(commits, translation.passage, translation.version)
+        and not is_replaced(commits, translation.passage, translation.version)
     }
 }
 
@@ -259,6 +314,7 @@ pub fn History.add(edit self, take transaction: Transaction) {
   if @refusal(transaction) is some(reason) { fail reason }
 
   add_versions(edit @versions, transaction.changes, @commits.size + 1)
+  add_replacing(edit @replacing, transaction.changes, @commits.size + 1)
   add_places(edit @translated, transaction.translations, @commits.size)
   @commits.push(transaction)
 }
@@ -296,8 +352,11 @@ fn History.successor(self, passage: Passage, base: Version?) -> Version? {
     if commit.changes.get(passage) is some(change) and change.base == base { result == index + 1 }
   }
 
-  versions = try @versions.get(passage)
-  versions.get(versions.partition_point(version => version <= (base else 0)))
+  first_after(try @versions.get(passage), base else 0)
+}
+
+fn first_after(versions: [Version], number: Int) -> Version? {
+  versions.get(versions.partition_point(version => version <= number))
 }
 
 pub spec fn is_repeat(commits: [Transaction], transaction: Transaction) -> Bool {
@@ -387,6 +446,22 @@ fn add_versions(
   }
 
   for passage, _ in changes { versions.get_or_insert(passage, []).push(version) }
+}
+
+fn add_replacing(
+  edit versions: Map<Passage, List<Version>>,
+  changes: Map<Passage, Change>,
+  version: Version,
+) {
+  claim every passage: Passage {
+    versions_of(versions, passage)
+      == versions_of(old versions, passage)
+        + if changes.get(passage) is some(change) and change.replace { [version] } else { [] }
+  }
+
+  for passage, change in changes {
+    if change.replace { versions.get_or_insert(passage, []).push(version) }
+  }
 }
 
 fn add_places(

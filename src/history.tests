@@ -1,4 +1,4 @@
-import ./samples { editing, history_of, translating }
+import ./samples { editing, history_of, replacing, translating }
 
 test "a version has its edit's number, whichever language it's in" {
   history = history_of([
@@ -92,4 +92,38 @@ test "a transaction that's sent again gets its old number, however much has happ
   reordered = editing([("bags/size", 0, :en("Small")), ("bags/fee", 0, :en("Free"))])
   expect history.commit(reordered) == 1 and history.size() == 4
   expect history.commit(editing([("bags/fee", 1, :en("Nine"))])) fails :stale_base("bags/fee", 4)
+}
+
+test "an edit replaces just the earlier texts that are untranslated and not replaced already" {
+  history = history_of([
+    replacing([("bags/fee", 0, :en("One")), ("bags/size", 0, :en("Small"))]),
+    editing([("bags/fee", 1, :removed)]),
+    editing([("bags/fee", 2, :en("Three"))]),
+    translating([("bags/fee", 3, "Three", "ثلاثة")]),
+    editing([("bags/fee", 3, :ar("خمسة"))]),
+    replacing([("bags/fee", 5, :en("Six"))]),
+    replacing([("bags/fee", 6, :removed)]),
+    editing([("bags/fee", 7, :en("Eight"))]),
+  ])
+  for version in 1..=9 {
+    expect history.replacement("bags/fee", version) == match version {
+      1 | 5 => 6
+      6 => 7
+      else => none
+    }
+  }
+
+  expect history.replacement("bags/size", 1) is none
+}
+
+test "a replaced version can't be translated, but can be named in after" {
+  var history = fee_changed_twice()
+  history.add(replacing([("bags/fee", 2, :en("Ten"))]))
+  late =
+    translating([("bags/fee", 3, "Ten", "عشرة"), ("bags/fee", 1, each("Free", "Other"), "مجانا")])
+  expect history.add(late) fails :replaced("bags/fee", 1, 3)
+  expect history.translation("bags/fee", 3) is none
+
+  history.add(editing([("desk/pay", 0, :en("Pay"))], after: [("bags/fee", 1)]))
+  expect history.add(replacing([("bags/fee", 2, :en("Nine"))])) fails :stale_base("bags/fee", 3)
 }

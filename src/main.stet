@@ -88,6 +88,8 @@ fn describe(refusal: Refusal) -> Text {
     :no_such_version(passage, version) => "{passage} has no version {version}"
     :different_source(passage, version) => "that isn't the text of version {version} of {passage}"
     :already_translated(passage, version) => "version {version} of {passage} is already translated"
+    :replaced(passage, version, later) =>
+      "version {version} of {passage} was replaced by edit {later}"
     :blank_author => "the author can't be blank"
     :blank_text(passage) => "the text of {passage} can't be blank"
     :one_language(passage, version) =>

@@ -17,6 +17,13 @@ pub fn editing(
   }
 }
 
+// Like `editing`, with `replace` on every change.
+pub fn replacing(changes: [(Passage, Int, Content)]) -> Transaction {
+  var transaction = editing(changes)
+  for _, edit change in transaction.changes { change.replace = true }
+  transaction
+}
+
 // A translator's commit. Each row has a passage, its version, the English and the Arabic.
 pub fn translating(rows: [(Passage, Version, Filled, Filled)]) -> Transaction {
   Transaction {
