@@ -1,20 +1,21 @@
 // Which edits are public. That's worked out from the history and never stored, so there's no step
 // between a commit and its release for a crash to interrupt.
-import ./history { History, extends, has_text, has_version, is_ascending, is_translated }
+import ./history {
+  History, extends, has_text, has_version, is_ascending, is_replaced, is_replaced_by, is_translated,
+}
 import ./transaction { Passage, Transaction, Version }
 
-// Whether the commit and everything that it builds on are fully translated.
+// Whether neither the commit nor any edit that it waits for lacks a translation that's needed.
 pub spec fn is_ready(commits: [Transaction], number: Int) -> Bool {
-  decreases number
-
-  is_fully_translated(commits, number) and every earlier in 1..number {
-    if builds_on(commits, number, earlier) { is_ready(commits, earlier) }
+  1 <= number <= commits.size and every other in 1..=commits.size {
+    if rests_on(commits, number, other) { is_complete(commits, other) }
   }
 }
 
-pub spec fn is_fully_translated(commits: [Transaction], number: Int) -> Bool {
-  1 <= number <= commits.size and every passage, change in commits[number - 1].changes {
-    change.to is :removed or is_translated(commits, passage, number)
+// Whether each of the commit's own texts is translated or replaced.
+pub spec fn is_complete(commits: [Transaction], number: Int) -> Bool {
+  1 <= number <= commits.size and every passage, _ in commits[number - 1].changes {
+    not lacks_translation(commits, passage, number)
   }
 }
 
@@ -25,13 +26,32 @@ pub spec fn builds_on(commits: [Transaction], later: Int, earlier: Int) -> Bool 
       or any _, version in commits[later - 1].after { version == earlier })
 }
 
-// Whether the later edit is the earlier one, or builds on it through any number of others.
-pub spec fn rests_on(commits: [Transaction], later: Int, earlier: Int) -> Bool {
-  decreases later - earlier
-
-  earlier == later or any middle in earlier + 1..=later {
-    rests_on(commits, later, middle) and builds_on(commits, middle, earlier)
+// Whether the later edit replaced one of the earlier one's texts.
+pub spec fn replaces(commits: [Transaction], later: Int, earlier: Int) -> Bool {
+  1 <= earlier <= commits.size and any passage, _ in commits[earlier - 1].changes {
+    is_replaced_by(commits, passage, earlier, later)
   }
+}
+
+pub spec fn waits_for(commits: [Transaction], number: Int, other: Int) -> Bool {
+  builds_on(commits, number, other) or replaces(commits, other, number)
+}
+
+// Whether the edit is the other, or waits for it through any number of edits. Waiting can go in a
+// circle, since a replacement builds on what it replaced.
+pub spec fn rests_on(commits: [Transaction], number: Int, other: Int) -> Bool {
+  any steps: Steps { reaches(commits, number, other, steps.count) }
+}
+
+spec data Steps { count: Int }
+
+spec fn reaches(commits: [Transaction], number: Int, other: Int, steps: Int) -> Bool {
+  decreases steps
+
+  number == other
+    or (steps > 0 and any middle in 1..=commits.size {
+      reaches(commits, number, middle, steps - 1) and waits_for(commits, middle, other)
+    })
 }
 
 // Returns the numbers of the commits that nothing holds back. A translator's commit is one of them.
@@ -39,37 +59,48 @@ pub fn released(history: History) -> Set<Version> {
   claim every number: Version { result.has(number) == is_ready(history.commits, number) }
   claim is_ascending(result.keys())
 
+  is_held = held_flags(history)
   var ready = Set<Version>()
   for index in 0..history.size() {
-    invariant every number: Version {
-      ready.has(number) == (number <= index and is_ready(history.commits, number))
-    }
-
-    if can_release(history, index + 1, ready) { _ = ready.add(index + 1) }
+    if not is_held[index] { _ = ready.add(index + 1) }
   }
 
   ready
 }
 
-fn can_release(history: History, number: Version, ready: Set<Version>) -> Bool {
-  proved require number <= history.size()
-  proved require every earlier in 1..number {
-    ready.has(earlier) == is_ready(history.commits, earlier)
-  }
-
-  claim result == is_ready(history.commits, number)
-
-  spec commits = history.commits
-  direct = parents(history.commits[number - 1])
-  prove if direct.all(parent => ready.has(parent)) {
-    every earlier in 1..number {
-      if builds_on(commits, number, earlier) { is_ready(commits, earlier) }
+// Starts from the edits that lack a translation, and spreads to whatever waits for a held edit.
+// Commit n is at index n - 1.
+fn held_flags(history: History) -> List<Bool> {
+  var is_held = List.filled(history.size(), false), pending = List<Version>()
+  var waiters = List.filled(history.size(), List<Version>())
+  for number in 1..=history.size() {
+    if untranslated(history, number).is_empty() {
+      for other in awaited(history, number) { waiters[other - 1].push(number) }
+    } else {
+      is_held[number - 1] = true
+      pending.push(number)
     }
-  } by {
-    parents_are_enough(history, number)
   }
 
-  untranslated(history, number).is_empty() and direct.all(parent => ready.has(parent))
+  while pending.pop() is some(held) {
+    for waiter in waiters[held - 1] {
+      if not is_held[waiter - 1] {
+        is_held[waiter - 1] = true
+        pending.push(waiter)
+      }
+    }
+  }
+
+  is_held
+}
+
+// Returns the edits that this one waits for directly: its parents, and those that replaced its
+// texts.
+pub fn awaited(history: History, number: Version) -> List<Version> {
+  proved require number <= history.size()
+
+  commit = history.commits[number - 1]
+  parents(commit) + commit.changes.filter_map((passage, _) => history.replacement(passage, number))
 }
 
 // Returns the edits that this one builds on directly: those of its bases, and of its `after`.
@@ -89,19 +120,21 @@ pub spec fn is_parent(commit: Transaction, parent: Int) -> Bool {
     or any _, version in commit.after { version == parent }
 }
 
-// Returns the passages of this edit that have no translation yet.
+// Returns the passages of this edit that still need a translation.
 pub fn untranslated(history: History, number: Version) -> List<Passage> {
   proved require number <= history.size()
   claim every passage: Passage {
     result.has(passage) == lacks_translation(history.commits, passage, number)
   }
 
-  claim result.is_empty() == is_fully_translated(history.commits, number)
+  claim result.is_empty() == is_complete(history.commits, number)
   claim result.all_distinct(passage => passage)
 
   var missing = List<Passage>()
   for passage, change in history.commits[number - 1].changes {
-    if change.to is not :removed and history.translation(passage, number) is none {
+    if change.to is not :removed
+        and history.translation(passage, number) is none
+        and history.replacement(passage, number) is none {
       missing.push(passage)
     }
   }
@@ -110,7 +143,9 @@ pub fn untranslated(history: History, number: Version) -> List<Passage> {
 }
 
 pub spec fn lacks_translation(commits: [Transaction], passage: Passage, version: Int) -> Bool {
-  has_text(commits, passage, version) and not is_translated(commits, passage, version)
+  has_text(commits, passage, version)
+    and not is_translated(commits, passage, version)
+    and not is_replaced(commits, passage, version)
 }
 
 // A passage's versions become ready in order.
