@@ -1,18 +1,23 @@
 // What holds back each edit that isn't public yet.
 import json { Json }
-import ./history { History, has_version, is_ascending }
-import ./release { builds_on, is_parent, is_ready, lacks_translation, rests_on }
+import ./history { History, is_ascending }
+import ./release { builds_on, is_parent, is_ready, lacks_translation, lists_replacements, rests_on }
 import ./transaction { Filled, Passage, Transaction, Version }
 
-// `waits_for` has the held edits that this one builds on directly, oldest first.
+// `waits_for` has the held edits that this one builds on directly, oldest first. `replaced_by` has
+// the edit that replaced each of its replaced texts, which it waits for too.
 pub data Held {
   number: Version,
   author: Filled,
   untranslated: List<Passage>,
   waits_for: List<Version>,
+  replaced_by: Map<Passage, Version> = Map(),
 }
 
-pub Held is Json { number as "edit" }
+pub Held is Json {
+  number as "edit"
+  omits_defaults = true
+}
 
 // Returns the held edits, oldest first.
 pub fn all(history: History) -> List<Held> {
@@ -42,7 +47,7 @@ pub spec fn is_oldest_first(edits: [Held]) -> Bool {
 pub spec fn explains(history: History, held: Held) -> Bool {
   held.number <= history.size()
     and not is_ready(history.commits, held.number)
-    and held.untranslated.size + held.waits_for.size > 0
+    and held.untranslated.size + held.waits_for.size + held.replaced_by.size > 0
     and (every passage: Passage {
       held.untranslated.has(passage) == lacks_translation(history.commits, passage, held.number)
     })
@@ -56,6 +61,8 @@ pub spec fn explains(history: History, held: Held) -> Bool {
           and not is_ready(history.commits, earlier))
     })
     and is_ascending(held.waits_for)
+    and lists_replacements(history.commits, held.number, held.replaced_by)
+    and every _, later in held.replaced_by { not is_ready(history.commits, later) }
 }
 
 fn explain(history: History, number: Version, ready: Set<Version>) -> Held {
@@ -76,10 +83,11 @@ fn explain(history: History, number: Version, ready: Set<Version>) -> Held {
   prove is_ascending(waits_for)
   untranslated = release.untranslated(history, number).sorted()
   prove untranslated.all_distinct(passage => passage)
-  Held { number, author: commit.author, untranslated, waits_for }
+  replaced_by = release.replacements(history, number)
+  Held { number, author: commit.author, untranslated, waits_for, replaced_by }
 }
 
-// Returns the edit, if it's held, and every held edit that it builds on, however indirectly. Their
+// Returns the edit, if it's held, and every held edit that it waits for, however indirectly. Their
 // untranslated passages are all that its release needs.
 pub fn of_edit(history: History, number: Version) -> List<Held> {
   proved require number <= history.size()
@@ -88,123 +96,32 @@ pub fn of_edit(history: History, number: Version) -> List<Held> {
     explains(history, held) and rests_on(commits, number, held.number)
   }
 
-  claim every earlier in 1..=number {
-    if rests_on(commits, number, earlier) and not is_ready(commits, earlier) {
-      any held in result { held.number == earlier }
+  claim every other in 1..=commits.size {
+    if rests_on(commits, number, other) and not is_ready(commits, other) {
+      any held in result { held.number == other }
     }
   }
 
   claim is_oldest_first(result)
 
-  var needed = Set.of([number]), found = List<Held>()
-
-  // An edit waits only for older ones, so one pass from the newest finds them all.
-  edits = all(history)
-  for index, held in reverse edits {
-    invariant needed.has(number) and every other in needed { rests_on(commits, number, other) }
-    invariant every other in found { edits[index..].has(other) and needed.has(other.number) }
-    invariant every other in edits[index..] {
-      if needed.has(other.number) {
-        found.has(other) and every earlier in other.waits_for { needed.has(earlier) }
-      }
-    }
-
-    invariant every later, other in found {
-      every earlier in 0..later { found[earlier].number > other.number }
-    }
-
-    if needed.has(held.number) {
-      needed.extend(held.waits_for)
-      found.push(held)
-    }
+  ready = release.released(history)
+  needed = held_under(history, number, ready)
+  var found = List<Held>()
+  for index in 0..history.size() {
+    if needed.has(index + 1) { found.push(explain(history, index + 1, ready)) }
   }
 
-  // An edit with a held parent is held itself, so the pass has met it.
-  prove every child: Version, parent: Version {
-    if child <= commits.size
-        and is_parent(commits[child - 1], parent)
-        and not is_ready(commits, parent) {
-      any held in edits { held.number == child and held.waits_for.has(parent) }
-    }
-  } by {
-    prove builds_on(commits, child, parent)
-    prove not is_ready(commits, child)
-  }
-
-  prove is_closed(commits, needed)
-  prove every earlier: Version {
-    if rests_on(commits, number, earlier) and not is_ready(commits, earlier) { needed.has(earlier) }
-  } by {
-    parents_reach_all(history, needed, number, earlier)
-  }
-
-  found.reversed()
+  found
 }
 
-// Whether the set has every held parent of each of its held edits.
-spec fn is_closed(commits: [Transaction], edits: Set<Version>) -> Bool {
-  every child: Version, parent: Version {
-    if child <= commits.size
-        and edits.has(child)
-        and is_parent(commits[child - 1], parent)
-        and not is_ready(commits, parent) {
-      edits.has(parent)
-    }
-  }
-}
+// A released edit waits for no held one, so the search stops there.
+fn held_under(history: History, number: Version, ready: Set<Version>) -> Set<Version> {
+  proved require number <= history.size()
 
-// Following only the parents that are held reaches every held edit that the later one rests on.
-proof fn parents_reach_all(
-  history: History,
-  edits: Set<Version>,
-  later: Version,
-  earlier: Version,
-) {
-  decreases later - earlier
-  require is_closed(history.commits, edits)
-
-  spec commits = history.commits
-  claim if edits.has(later)
-      and rests_on(commits, later, earlier)
-      and not is_ready(commits, earlier) {
-    edits.has(earlier)
+  var needed = Set<Version>(), pending: List<Version> = [number]
+  while pending.pop() is some(next) {
+    if not ready.has(next) and needed.add(next) { pending.append(release.awaited(history, next)) }
   }
 
-  prove every middle: Version {
-    if earlier < middle <= later
-        and edits.has(later)
-        and rests_on(commits, later, middle)
-        and builds_on(commits, middle, earlier)
-        and not is_ready(commits, earlier) {
-      edits.has(earlier)
-    }
-  } by {
-    parents_reach_all(history, edits, later, middle)
-    bases_reach_all(history, edits, middle, earlier)
-  }
-}
-
-// An older version of a passage is reached by way of each later one's base.
-proof fn bases_reach_all(history: History, edits: Set<Version>, later: Version, earlier: Version) {
-  decreases later
-  require is_closed(history.commits, edits)
-
-  spec commits = history.commits
-  claim if edits.has(later)
-      and builds_on(commits, later, earlier)
-      and not is_ready(commits, earlier) {
-    edits.has(earlier)
-  }
-
-  if not (edits.has(later)
-      and builds_on(commits, later, earlier)
-      and not is_ready(commits, earlier)) {
-    return
-  }
-
-  prove every passage, change in commits[later - 1].changes {
-    if has_version(commits, passage, earlier) { edits.has(earlier) }
-  } by {
-    if change.base is some(base) { bases_reach_all(history, edits, base, earlier) }
-  }
+  needed
 }

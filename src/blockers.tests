@@ -1,4 +1,4 @@
-import ./samples { editing, history_of, translating }
+import ./samples { editing, history_of, replacing, translating }
 
 fn backlog() -> History {
   history_of([
@@ -27,4 +27,30 @@ test "one edit's blockers include indirect ones, and leave out the rest" {
   expect of_edit(backlog(), 4).map(held => held.number) == [1, 3, 4]
   expect of_edit(backlog(), 2).map(held => held.number) == [2]
   expect of_edit(backlog(), 5) == []
+}
+
+fn corrected() -> History {
+  history_of([
+    editing([
+      ("bags/size", 0, :en("Small")),
+      ("bags/fee", 0, :en("600")),
+      ("bags/pets", 0, :en("No")),
+    ]),
+    editing([("seats/exit", 0, :en("Exit"))]),
+    editing([("desk/pay", 0, :en("Pay"))], after: [("bags/fee", 1)]),
+    replacing([("bags/size", 1, :removed)]),
+    replacing([("bags/fee", 1, :en("60")), ("seats/exit", 2, :en("Door"))]),
+  ])
+}
+
+test "replaced texts are listed in order of name, and aren't untranslated" {
+  first = all(corrected())[0]
+  expect first.untranslated == ["bags/pets"] and first.waits_for == []
+  expect first.replaced_by.map((passage, later) => "{passage} {later}")
+    == ["bags/fee 5", "bags/size 4"]
+}
+
+test "one edit's blockers include its replacements, and all that those wait for" {
+  expect of_edit(corrected(), each(1, 2, 4, 5)).map(held => held.number) == [1, 2, 4, 5]
+  expect of_edit(corrected(), 3).map(held => held.number) == [1, 2, 3, 4, 5]
 }

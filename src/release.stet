@@ -142,6 +142,29 @@ pub fn untranslated(history: History, number: Version) -> List<Passage> {
   missing
 }
 
+// Returns the passages of this edit that were replaced, in order of name, and the edits that did
+// it.
+pub fn replacements(history: History, number: Version) -> Map<Passage, Version> {
+  proved require number <= history.size()
+  claim lists_replacements(history.commits, number, result)
+
+  found = history.commits[number - 1].changes.filter_map((passage, _) => {
+    (passage, try history.replacement(passage, number))
+  })
+
+  Map.of_pairs(found.sorted())
+}
+
+pub spec fn lists_replacements(
+  commits: [Transaction],
+  number: Int,
+  found: Map<Passage, Version>,
+) -> Bool {
+  every passage: Passage, later: Version {
+    (found.get(passage) == later) == is_replaced_by(commits, passage, number, later)
+  }
+}
+
 pub spec fn lacks_translation(commits: [Transaction], passage: Passage, version: Int) -> Bool {
   has_text(commits, passage, version)
     and not is_translated(commits, passage, version)
