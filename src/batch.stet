@@ -1,16 +1,21 @@
 // The input of one `commit` command: a transaction on each line.
 import json { Json }
-import ./history { History, Refusal, extends, is_acceptable, is_ascending, is_edit, is_repeat }
+import ./history {
+  History, Refusal, extends, is_acceptable, is_ascending, is_edit, is_repeat, is_replaced,
+}
 import ./release { is_ready }
-import ./transaction { Transaction, Version, is_plain, is_visible }
+import ./transaction { Passage, Transaction, Version, is_plain, is_visible }
 
 pub data Line { number: Int, transaction: Transaction }
 pub data MalformedLine { number: Int, reason: Text }
 pub data RefusedLine { number: Int, reason: Refusal }
 
-// `commits` has each transaction's number, and `released` the edits that they made public.
-pub data Receipt { commits: List<Version>, released: List<Version> }
-pub Receipt is Json
+// `commits` has each transaction's number, `released` the edits that they made public, and
+// `replaced` the versions that they replaced.
+pub data Receipt { commits: List<Version>, released: List<Version>, replaced: List<Replaced> = [] }
+pub Receipt is Json { omits_defaults = true }
+
+pub data Replaced { passage: Passage, version: Version }
 
 pub fn parse(input: [u8]) -> List<Line> {
   var lines = List<Line>(), number = 0
@@ -73,6 +78,16 @@ pub fn commit(edit history: History, lines: [Line]) -> Receipt {
     }
   }
 
+  // It has just the versions that these lines replaced.
+  claim if succeeds {
+    every row: Replaced {
+      result.replaced.has(row)
+        == (is_replaced(history.commits, row.passage, row.version)
+          and not is_replaced(start, row.passage, row.version))
+    }
+  }
+
+  last = history.size()
   was_released = release.released(history)
   var commits = List<Version>()
   for index, line in lines {
@@ -91,7 +106,19 @@ pub fn commit(edit history: History, lines: [Line]) -> Receipt {
     not was_released.has(number) and not history.commits[number - 1].changes.is_empty()
   })
 
-  Receipt { commits, released }
+  Receipt { commits, released, replaced: replaced_since(history, last) }
+}
+
+// Returns what the commits after `last` replaced, in order of version and then of name.
+fn replaced_since(history: History, last: Size) -> List<Replaced> {
+  var rows = List<Replaced>()
+  for version in 1..=history.size() {
+    for passage, later in release.replacements(history, version) {
+      if later > last { rows.push(Replaced { passage, version }) }
+    }
+  }
+
+  rows
 }
 
 // The commits, followed by each line that doesn't repeat one of them or an earlier line.

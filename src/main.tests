@@ -365,6 +365,83 @@ test "replace is logged only if it's true, and a repeat has to match in it" with
   })
 }
 
+// These follow fee_history. Edits 3 and 4 get the fee wrong, and edit 5 relies on edit 3.
+const wrong_fees: List<Text> = [
+  `5524677a {"number":3,"transaction":{"author":"mona","changes":{"bags/fee":{"base":1,"to":{"en":"Fee 600"}},"checkin/pay":{"to":{"en":"Pay at the desk"}}},"after":{},"translations":[]}}`,
+  `ffbbcbab {"number":4,"transaction":{"author":"lee","changes":{"bags/fee":{"base":3,"to":{"en":"Fee 660"}}},"after":{},"translations":[]}}`,
+  `40af4420 {"number":5,"transaction":{"author":"lee","changes":{"help/fees":{"to":{"ar":"انظر الرسوم"}}},"after":{"bags/fee":3},"translations":[]}}`,
+]
+
+const wrong_fees_head = `6d8398c2 {"commits":5,"bytes":773}`
+
+const correct_fee =
+  `{"author":"sara","changes":{"bags/fee":{"base":4,"to":{"en":"Fee 60"},"replace":true}}}`
+
+test "a fee is corrected before it's translated, and readers never get the wrong ones"
+    with scenarios {
+  with_files(fee_history + wrong_fees, wrong_fees_head, () => {
+    expect commit([
+      correct_fee,
+      `{"author":"omar","translations":[{"passage":"checkin/pay","version":3,"en":"Pay at the desk","ar":"ادفع عند المكتب"}]}`,
+    ])
+      == prints([
+        `{"commits":[6,7],"released":[],"replaced":[{"passage":"bags/fee","version":3},{"passage":"bags/fee","version":4}]}`,
+      ])
+
+    expect run_command("s blockers 3") == prints([
+      `{"edit":3,"author":"mona","untranslated":[],"waits_for":[],"replaced_by":{"bags/fee":6}}`,
+      `{"edit":4,"author":"lee","untranslated":[],"waits_for":[3],"replaced_by":{"bags/fee":6}}`,
+      `{"edit":6,"author":"sara","untranslated":["bags/fee"],"waits_for":[4]}`,
+    ])
+
+    expect run_command("s todo 5") == prints([
+      `{"passage":"help/fees","version":5,"ar":"انظر الرسوم"}`,
+      `{"passage":"bags/fee","version":6,"en":"Fee 60"}`,
+    ])
+
+    expect commit([
+      `{"author":"omar","translations":[{"passage":"bags/fee","version":3,"en":"Fee 600","ar":"الرسم 600"}]}`,
+    ]) == complains(1, "line 1: version 3 of bags/fee was replaced by edit 6")
+
+    expect commit([
+      correct_fee,
+      `{"author":"omar","translations":[{"passage":"bags/fee","version":6,"en":"Fee 60","ar":"الرسم 60"}]}`,
+    ]) == prints([`{"commits":[6,8],"released":[3,4,6]}`])
+
+    expect run_command("s read") == prints([
+      `{"snapshot":8,"pages":{"bags":[{"passage":"bags/fee","version":6,"en":"Fee 60","ar":"الرسم 60"}],"checkin":[{"passage":"checkin/pay","version":3,"en":"Pay at the desk","ar":"ادفع عند المكتب"}]}}`,
+    ])
+
+    expect commit([
+      `{"author":"lee","changes":{"help/fees":{"base":5,"to":"removed","replace":true}}}`,
+      `{"author":"mona","changes":{"bags/fee":{"base":6,"to":{"en":"Fee 70"}},"bags/size":{"to":{"en":"55 cm"},"replace":true}}}`,
+      `{"author":"omar","translations":[{"passage":"bags/fee","version":10,"en":"Fee 70","ar":"الرسم 70"}]}`,
+      `{"author":"sara","changes":{"bags/fee":{"base":10,"to":{"en":"Fee 75"},"replace":true}}}`,
+      `{"author":"omar","translations":[{"passage":"bags/size","version":10,"en":"55 cm","ar":"55 سم"}]}`,
+      `{"author":"lee","changes":{"help/fees":{"base":9,"to":{"en":"See fees"},"replace":false}}}`,
+    ])
+      == prints([
+        `{"commits":[9,10,11,12,13,14],"released":[5,9,10],"replaced":[{"passage":"help/fees","version":5}]}`,
+      ])
+
+    expect run_command("s log help/fees") == prints([
+      `{"number":5,"transaction":{"author":"lee","changes":{"help/fees":{"to":{"ar":"انظر الرسوم"}}},"after":{"bags/fee":3},"translations":[]}}`,
+      `{"number":9,"transaction":{"author":"lee","changes":{"help/fees":{"base":5,"to":"removed","replace":true}},"after":{},"translations":[]}}`,
+      `{"number":14,"transaction":{"author":"lee","changes":{"help/fees":{"base":9,"to":{"en":"See fees"}}},"after":{},"translations":[]}}`,
+    ])
+
+    // The replacement doesn't count before it was made.
+    expect run_command("s blockers 3 --at 5") == prints([
+      `{"edit":3,"author":"mona","untranslated":["bags/fee","checkin/pay"],"waits_for":[]}`,
+    ])
+    for at in 0..=14 {
+      shown = run_command("s read --at {at}").stdout
+      expect not shown.contains("Fee 600") and not shown.contains("Fee 660")
+      expect shown.contains("Pay at the desk") == (at >= 8)
+    }
+  })
+}
+
 // A store with three commits, and a head from when it had one.
 const cabin_line = `f7fa185c {"number":3,"transaction":{"author":"mona","changes":{"bags/cabin size":{"to":{"en":"55 cm"}}},"after":{},"translations":[]}}`
 
@@ -538,6 +615,25 @@ test "of translators who race to finish an edit, none is overwritten and one is 
 
     desk = desk_page.replace("Pay", if results[1] == late { "Settle" } else { "Pay" })
     expect run_command("s read") == reading(3, [bags_page, desk])
+  })
+}
+
+test "of a translation and a replacement that race, just one takes the version" with scenarios {
+  with_store([write_fee, translate_pay], () => {
+    lines: List<Text> = [translate_fee, with_replace(raise_fee, "true")]
+    results = simulate(only: [], () => tasks.map_index(2, index => commit([lines[index]])))
+
+    if results[0].exit_code == 0 {
+      expect results
+        == [prints([`{"commits":[3],"released":[1]}`]), prints([`{"commits":[4],"released":[]}`])]
+      expect run_command("s read") == reading(4, [bags_page, desk_page])
+    } else {
+      expect results == [
+        complains(1, "line 1: version 1 of bags/fee was replaced by edit 3"),
+        prints([`{"commits":[3],"released":[],"replaced":[{"passage":"bags/fee","version":1}]}`]),
+      ]
+      expect run_command("s read") == reading(3, [])
+    }
   })
 }
 
