@@ -22,7 +22,15 @@ pub table Stray    | text: Str  | code: Str {
 }
 
 // A base of 0 stands for none.
-pub data Write { slot: Slot, base: Int, kind: Kind, text: Text, stray: Stray? = none }
+pub data Write {
+  slot: Slot,
+  base: Int,
+  kind: Kind,
+  text: Text,
+  stray: Stray? = none,
+  replace: Bool = false,
+}
+
 pub data Pair { slot: Slot, version: Int, en: Text, ar: Text }
 
 pub data Commit {
@@ -34,6 +42,9 @@ pub data Commit {
 
 // One version of one passage.
 pub data Cell { version: Int, write: Write }
+
+// A version, and the edit that replaced it.
+pub data Replaced { cell: Cell, later: Int }
 
 pub data Model { commits: List<Commit> = [] }
 
@@ -55,7 +66,8 @@ fn Write.content(self) -> Text {
 
 fn Write.json(self) -> Text {
   base: Text = if @base == 0 { "" } else { "\"base\":{@base}," }
-  "\"{@name()}\":\{{base}\"to\":{@content()}}"
+  flag = if @replace { `,"replace":true` } else { "" }
+  "\"{@name()}\":\{{base}\"to\":{@content()}{flag}}"
 }
 
 fn Pair.json(self) -> Text {
@@ -112,25 +124,57 @@ fn Model.pair(self, slot: Slot, version: Int) -> Pair? {
   none
 }
 
-pub fn Model.waiting(self) -> List<Cell> {
-  @cells().filter(cell => {
-    cell.write.kind != :removed and @pair(cell.write.slot, cell.version) is none
-  })
+// Goes through the commits, and returns the texts that are left waiting and those that were
+// replaced.
+fn Model.backlog(self) -> (List<Cell>, List<Replaced>) {
+  var waiting = List<Cell>(), replaced = List<Replaced>()
+  for index, commit in @commits {
+    for pair in commit.pairs {
+      waiting.retain(cell => cell.write.slot != pair.slot or cell.version != pair.version)
+    }
+
+    for write in commit.in_order().writes {
+      if write.replace {
+        for cell in waiting {
+          if cell.write.slot == write.slot { replaced.push(Replaced { cell, later: index + 1 }) }
+        }
+
+        waiting.retain(cell => cell.write.slot != write.slot)
+      }
+
+      if write.kind != :removed { waiting.push(Cell { version: index + 1, write }) }
+    }
+  }
+
+  (waiting, replaced)
+}
+
+pub fn Model.waiting(self) -> List<Cell> { @backlog().0 }
+
+pub fn Model.replaced(self) -> List<Replaced> {
+  @backlog().1.sorted_by(row => (row.cell.version, row.cell.write.slot.passage))
 }
 
 pub fn Model.edits(self) -> List<Int> { Set.of(@cells().map(cell => cell.version)).keys() }
 
-// Returns the edit, and all that it builds on.
-fn Model.ancestry(self, version: Int) -> Set<Int> {
-  cells = @cells()
-  var found = Set.of([version])
-  for cell in reverse cells {
-    if not found.has(cell.version) { continue }
-    for (_, relied_on) in @commits[cell.version - 1].after { _ = found.add(relied_on) }
-    for older in cells {
-      if older.write.slot == cell.write.slot and older.version < cell.version {
-        _ = found.add(older.version)
+// Returns the edit, and all that it waits for.
+fn Model.awaited(self, version: Int) -> Set<Int> {
+  (cells, replaced) = (@cells(), @replaced())
+  var found = Set.of([version]), known = 0
+  while found.size > known {
+    known = found.size
+    for cell in reverse cells {
+      if not found.has(cell.version) { continue }
+      for (_, relied_on) in @commits[cell.version - 1].after { _ = found.add(relied_on) }
+      for older in cells {
+        if older.write.slot == cell.write.slot and older.version < cell.version {
+          _ = found.add(older.version)
+        }
       }
+    }
+
+    for row in replaced {
+      if found.has(row.cell.version) { _ = found.add(row.later) }
     }
   }
 
@@ -139,7 +183,7 @@ fn Model.ancestry(self, version: Int) -> Set<Int> {
 
 fn Model.public_edits(self) -> List<Int> {
   unfinished = Set.of(@waiting().map(cell => cell.version))
-  @edits().filter(version => not @ancestry(version).has_any(unfinished))
+  @edits().filter(version => not @awaited(version).has_any(unfinished))
 }
 
 fn Model.refusal(self, commit: Commit) -> Text? {
@@ -173,6 +217,12 @@ fn Model.refusal(self, commit: Commit) -> Text? {
     versions = @versions(slot)
     cell = versions.first_where(cell => cell.version == version)
       else return "{slot.passage} has no version {version}"
+    for row in @replaced() {
+      if row.cell == cell {
+        return "version {version} of {slot.passage} was replaced by edit {row.later}"
+      }
+    }
+
     if not [(Kind.en, en), (Kind.ar, ar)].has((cell.write.kind, cell.write.text)) {
       return "that isn't the text of version {version} of {slot.passage}"
     }
@@ -201,10 +251,16 @@ pub fn Model.commit(edit self, lines: [Commit]) -> CommandResult {
     given.push(next.number_of(line) else panic("it has been committed"))
   }
 
-  was_public = @public_edits()
+  (was_public, was_replaced) = (@public_edits(), @replaced())
   self = next
   released = @public_edits().filter(number => not was_public.has(number))
-  prints(["\{\"commits\":{numbers(given)},\"released\":{numbers(released)}}"])
+  replaced = @replaced()
+    .filter(row => not was_replaced.has(row))
+    .map(row => { object([label(row.cell.write.slot, row.cell.version)]) })
+
+  var fields: List<Text> = ["\"commits\":{numbers(given)}", "\"released\":{numbers(released)}"]
+  if not replaced.is_empty() { fields.push("\"replaced\":{array(replaced)}") }
+  prints([object(fields)])
 }
 
 pub fn Model.read(self, names: [Text]) -> CommandResult {
@@ -244,7 +300,7 @@ pub fn Model.drafts(self, names: [Text]) -> CommandResult {
 // Returns the edits that a command about this number is concerned with, or none if it isn't one.
 fn Model.scope(self, number: Int?) -> List<Int>? {
   wanted = number else return @edits()
-  if @edits().has(wanted) { @ancestry(wanted).keys().sorted() } else { none }
+  if @edits().has(wanted) { @awaited(wanted).keys().sorted() } else { none }
 }
 
 // An edit's missing texts are in order of their whole names.
@@ -268,12 +324,18 @@ pub fn Model.blockers(self, number: Int?) -> CommandResult {
       commit.writes.any(write => write.base == other) or commit.after.any(named => named.1 == other)
     })
 
-    object([
+    replaced_by = @replaced()
+      .filter(row => row.cell.version == version)
+      .map(row => { "\"{row.cell.write.slot.passage}\":{row.later}" })
+
+    var fields: List<Text> = [
       "\"edit\":{version}",
       "\"author\":\"{commit.author}\"",
       "\"untranslated\":{array(@gaps(version).map(cell => "\"{cell.write.slot.passage}\""))}",
       "\"waits_for\":{numbers(waits_for)}",
-    ])
+    ]
+    if not replaced_by.is_empty() { fields.push("\"replaced_by\":{object(replaced_by)}") }
+    object(fields)
   }))
 }
 

@@ -7,6 +7,9 @@ import ./model { Commit, Kind, Model, Pair, Slot, Stray, Write, refuses }
 type Step =
   | change(first: (Slot, Kind), others: Few<(Slot, Kind)>, after: Few<(Slot, u8)>)
   | remove(u8)
+  | replace(first: (Slot, Kind), others: Few<(Slot, Kind, Bool)>, after: Few<(Slot, u8)>)
+  | correct(u8, Kind)
+  | translate_replaced(u8)
   | translate(first: u8, others: Few<u8>)
   | translate_all_but(u8?)
   | repeat(u8)
@@ -19,6 +22,7 @@ type Flaw =
   | older_version
   | newer_version
   | removal
+  | other_replace
   | pasted_name(Stray)
   | unknown_after(Slot)
   | swapped_languages
@@ -43,7 +47,14 @@ fn text_for(kind: Kind, slot: Slot, version: Int) -> Text {
 fn transaction_for(model: Model, step: Step) -> Commit? {
   waiting = model.waiting().map(cell => (cell.write.slot, cell.version))
   match step {
-    :change(first, others, after) => editing(model, [first] + others, after)
+    :change(first, others, after) =>
+      editing(model, ([first] + others).map(((slot, kind)) => (slot, kind, false)), after)
+    :replace((slot, kind), others, after) => editing(model, [(slot, kind, true)] + others, after)
+    :correct(choice, kind) => editing(model, [((try pick(waiting, choice)).0, kind, true)], [])
+    :translate_replaced(choice) => {
+      row = try pick(model.replaced(), choice)
+      translating([(row.cell.write.slot, row.cell.version)])
+    }
     :remove(choice) => {
       // This may pick a passage that has been removed already.
       cell = try pick(Slot.all.filter_map(slot => model.versions(slot).last()), choice)
@@ -61,13 +72,14 @@ fn transaction_for(model: Model, step: Step) -> Commit? {
   }
 }
 
-fn editing(model: Model, wanted: [(Slot, Kind)], after: [(Slot, u8)]) -> Commit? {
+// Each Bool says whether that change has `replace`.
+fn editing(model: Model, wanted: [(Slot, Kind, Bool)], after: [(Slot, u8)]) -> Commit? {
   var commit = Commit { author: "mona" }
-  for slot, kind in Map.of_pairs(wanted) {
+  for slot, (kind, replace) in Map.of(wanted, change => (change.0, (change.1, change.2))) {
     latest = model.versions(slot).last()
     if kind == :removed and (latest?.write.kind else :removed) == :removed { continue }
     text = text_for(kind, slot, model.commits.size + 1)
-    commit.writes.push(Write { slot, base: latest?.version else 0, kind, text })
+    commit.writes.push(Write { slot, base: latest?.version else 0, kind, text, replace })
   }
 
   for slot, choice in Map.of_pairs(after) {
@@ -104,6 +116,7 @@ fn spoiled(take commit: Commit, flaw: Flaw) -> Commit {
       :older_version => Write { ..write, base: max(write.base - 1, 0) }
       :newer_version => Write { ..write, base: write.base + 1 }
       :removal => Write { ..write, kind: :removed, text: "" }
+      :other_replace => Write { ..write, replace: not write.replace }
       :pasted_name(stray) => Write { ..write, base: 0, stray }
       else => write
     })
