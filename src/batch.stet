@@ -111,6 +111,11 @@ pub fn commit(edit history: History, lines: [Line]) -> Receipt {
 
 // Returns what the commits after `last` replaced, in order of version and then of name.
 fn replaced_since(history: History, last: Size) -> List<Replaced> {
+  // Most batches don't use `replace`, and needn't look through the history.
+  if not history.commits[last..].any(added => added.changes.any((_, change) => change.replace)) {
+    return []
+  }
+
   var rows = List<Replaced>()
   for version in 1..=history.size() {
     for passage, later in release.replacements(history, version) {

@@ -27,6 +27,10 @@ def change(passage, base, text):
     return {"author": "mona", "changes": {passage: {"base": base, "to": {"en": text}}}}
 
 
+def replacement(passage, base, to):
+    return {"author": "lee", "changes": {passage: {"base": base, "to": to, "replace": True}}}
+
+
 def translate(jobs):
     return {"author": "omar", "translations": [job | {"ar": "ترجمة " + job["en"]} for job in jobs]}
 
@@ -60,6 +64,44 @@ def wide_edit():
     rows("wide", "commit", transactions=[translate([first])])
     assert sum(map(len, rows("wide", "read")[0]["pages"].values())) == SIZE
     assert len(rows("wide", "drafts")) == SIZE
+
+
+def replaced_chain(replaces):
+    """Every edit rewrites one passage, and some replace, so they all wait for the last translation."""
+    store = f"replaced-{len(replaces)}"
+    rows(store, "init")
+    numbers = list(range(1, SIZE + 1))
+    edits = [
+        replacement("bags/fee", number - 1 or None, {"en": f"Fee {number}"})
+        if number in replaces
+        else change("bags/fee", number - 1 or None, f"Fee {number}")
+        for number in numbers
+    ]
+    receipt = {"commits": numbers, "released": []}
+    replaced = [{"passage": "bags/fee", "version": number} for number in numbers[:-1]]
+    assert rows(store, "commit", transactions=edits) == [receipt | {"replaced": replaced}]
+    assert rows(store, "commit", transactions=edits) == [receipt]
+
+    assert [held["edit"] for held in rows(store, "blockers", "1")] == numbers
+    assert rows(store, "drafts")[0]["released"] is False
+    [job] = rows(store, "todo", "1")
+    assert rows(store, "commit", transactions=[translate([job])])[0]["released"] == numbers
+    assert rows(store, "read")[0]["pages"]["bags"][0]["ar"] == f"ترجمة Fee {SIZE}"
+    assert len(rows(store, "log", "bags/fee")) == SIZE + 1
+
+
+def replaced_wide_edit():
+    """Each passage of one transaction is withdrawn by an edit of its own. The last releases them all."""
+    rows("withdrawn", "init")
+    names = sorted(f"page{n % 1000}/{n}" for n in range(SIZE))
+    changes = {name: {"to": {"en": "Wrong"}} for name in reversed(names)}
+    rows("withdrawn", "commit", transactions=[{"author": "mona", "changes": changes}])
+    *most, last = [replacement(name, 1, "removed") for name in names]
+    [receipt] = rows("withdrawn", "commit", transactions=most)
+    assert receipt["released"] == [] and [row["passage"] for row in receipt["replaced"]] == names[:-1]
+    assert list(rows("withdrawn", "blockers", "2")[0]["replaced_by"]) == names[:-1]
+    assert [job["passage"] for job in rows("withdrawn", "todo", "2")] == names[-1:]
+    assert rows("withdrawn", "commit", transactions=[last])[0]["released"] == list(range(1, SIZE + 2))
 
 
 def older_head():
@@ -97,5 +139,8 @@ def racing_editors():
 
 long_chain()
 wide_edit()
+replaced_chain(range(1, SIZE + 1))
+replaced_chain([SIZE])
+replaced_wide_edit()
 older_head()
 racing_editors()
