@@ -2,6 +2,7 @@
 import json { Json }
 import ./history {
   History, Refusal, extends, is_acceptable, is_ascending, is_edit, is_repeat, is_replaced,
+  is_replaced_by,
 }
 import ./release { is_ready }
 import ./transaction { Passage, Transaction, Version, is_plain, is_visible }
@@ -78,9 +79,9 @@ pub fn commit(edit history: History, lines: [Line]) -> Receipt {
     }
   }
 
-  // It has just the versions that these lines replaced.
+  // It has just the versions that these lines replaced, once each.
   claim if succeeds {
-    every row: Replaced {
+    result.replaced.all_distinct(row => row) and every row: Replaced {
       result.replaced.has(row)
         == (is_replaced(history.commits, row.passage, row.version)
           and not is_replaced(start, row.passage, row.version))
@@ -106,19 +107,66 @@ pub fn commit(edit history: History, lines: [Line]) -> Receipt {
     not was_released.has(number) and not history.commits[number - 1].changes.is_empty()
   })
 
+  prove every row: Replaced {
+    is_replaced_after(history.commits, last, row)
+      == (is_replaced(history.commits, row.passage, row.version)
+        and not is_replaced(start, row.passage, row.version))
+  } by {
+    newly_replaced(start, history.commits, row)
+  }
+
   Receipt { commits, released, replaced: replaced_since(history, last) }
+}
+
+spec fn is_replaced_after(commits: [Transaction], last: Int, row: Replaced) -> Bool {
+  any later in last + 1..=commits.size { is_replaced_by(commits, row.passage, row.version, later) }
+}
+
+proof fn newly_replaced(start: [Transaction], commits: [Transaction], row: Replaced) {
+  require extends(commits, start)
+  claim is_replaced_after(commits, start.size, row)
+    == (is_replaced(commits, row.passage, row.version)
+      and not is_replaced(start, row.passage, row.version))
+
+  prove every later in 1..=start.size {
+    if is_replaced(commits, row.passage, row.version) {
+      is_replaced_by(commits, row.passage, row.version, later)
+        == is_replaced_by(start, row.passage, row.version, later)
+    }
+  }
 }
 
 // Returns what the commits after `last` replaced, in order of version and then of name.
 fn replaced_since(history: History, last: Size) -> List<Replaced> {
+  spec commits = history.commits
+  proved require last <= history.size()
+  claim every row: Replaced { result.has(row) == is_replaced_after(commits, last, row) }
+  claim result.all_distinct(row => row)
+
   // Most batches don't use `replace`, and needn't look through the history.
   if not history.commits[last..].any(added => added.changes.any((_, change) => change.replace)) {
     return []
   }
 
   var rows = List<Replaced>()
-  for version in 1..=history.size() {
-    for passage, later in release.replacements(history, version) {
+  for index in 0..history.size() {
+    invariant every row: Replaced {
+      rows.has(row) == (row.version <= index and is_replaced_after(commits, last, row))
+    }
+
+    invariant rows.all_distinct(row => row)
+
+    version: Version = index + 1
+    replaced_by = release.replacements(history, version)
+    for passage, later in replaced_by {
+      invariant every row: Replaced {
+        rows.has(row)
+          == (is_replaced_after(commits, last, row)
+            and (row.version <= index or (row.version == version and not _rest.has(row.passage))))
+      }
+
+      invariant rows.all_distinct(row => row)
+
       if later > last { rows.push(Replaced { passage, version }) }
     }
   }

@@ -1,7 +1,9 @@
 // What holds back each edit that isn't public yet.
 import json { Json }
 import ./history { History, is_ascending }
-import ./release { builds_on, is_parent, is_ready, lacks_translation, lists_replacements, rests_on }
+import ./release {
+  builds_on, is_awaited, is_parent, is_ready, lacks_translation, lists_replacements, rests_on,
+}
 import ./transaction { Filled, Passage, Transaction, Version }
 
 // `waits_for` has the held edits that this one builds on directly, oldest first. `replaced_by` has
@@ -70,7 +72,7 @@ fn explain(history: History, number: Version, ready: Set<Version>) -> Held {
   proved require every other: Version { ready.has(other) == is_ready(history.commits, other) }
   claim result.number == number and explains(history, result)
 
-  proof release.parents_are_enough(history, number)
+  proof release.held_has_reason(history, number)
   commit = history.commits[number - 1]
   direct = release.parents(commit)
   prove every parent in direct { builds_on(history.commits, number, parent) }
@@ -84,6 +86,17 @@ fn explain(history: History, number: Version, ready: Set<Version>) -> Held {
   untranslated = release.untranslated(history, number).sorted()
   prove untranslated.all_distinct(passage => passage)
   replaced_by = release.replacements(history, number)
+  prove every later: Version {
+    release.replaces(history.commits, later, number)
+      == any _, other in replaced_by { other == later }
+  }
+
+  prove every passage, later in replaced_by { not is_ready(history.commits, later) } by {
+    release.released_together(history.commits, history.commits, passage, number, later)
+  }
+
+  prove every parent in waits_for { direct.has(parent) }
+  prove untranslated.size + waits_for.size + replaced_by.size > 0
   Held { number, author: commit.author, untranslated, waits_for, replaced_by }
 }
 
@@ -116,11 +129,39 @@ pub fn of_edit(history: History, number: Version) -> List<Held> {
 
 // A released edit waits for no held one, so the search stops there.
 fn held_under(history: History, number: Version, ready: Set<Version>) -> Set<Version> {
+  spec commits = history.commits
   proved require number <= history.size()
+  proved require every other: Version { ready.has(other) == is_ready(commits, other) }
+  claim every other in 1..=commits.size {
+    result.has(other) == (rests_on(commits, number, other) and not is_ready(commits, other))
+  }
 
+  proof release.rests_on_itself(commits, number)
   var needed = Set<Version>(), pending: List<Version> = [number]
   while pending.pop() is some(next) {
+    invariant every other in pending { other <= commits.size and rests_on(commits, number, other) }
+    invariant every other in needed { rests_on(commits, number, other) and not ready.has(other) }
+    invariant ready.has(number) or needed.has(number) or pending.has(number)
+    invariant every member: Version, other: Version {
+      if needed.has(member) and is_awaited(commits, member, other) {
+        ready.has(other) or needed.has(other) or pending.has(other)
+      }
+    }
+
+    prove every other: Version {
+      if is_awaited(commits, next, other) { rests_on(commits, number, other) }
+    } by {
+      release.awaited_is_waited_for(history, next, other)
+      release.rests_on_next(commits, number, next, other)
+    }
+
     if not ready.has(next) and needed.add(next) { pending.append(release.awaited(history, next)) }
+  }
+
+  prove every other in 1..=commits.size {
+    if rests_on(commits, number, other) { is_ready(commits, other) or needed.has(other) }
+  } by {
+    release.search_is_done(history, needed, number, other)
   }
 
   needed

@@ -291,6 +291,65 @@ pub spec fn has_text(commits: [Transaction], passage: Passage, version: Int) -> 
     and commits[version - 1].changes[passage].to is not :removed
 }
 
+// A commit with `replace` replaces each earlier version that, just then, has text, has no
+// translation and isn't replaced already. Nothing else is replaced, and no commit undoes a
+// replacement.
+pub proof fn replaces_just_then(
+  commits: [Transaction],
+  next: Transaction,
+  passage: Passage,
+  version: Version,
+  later: Version,
+) {
+  require is_allowed(commits, next)
+  claim is_replaced_by(commits + [next], passage, version, later)
+    == (is_replaced_by(commits, passage, version, later)
+      or (later == commits.size + 1
+        and next.changes.get(passage) is some(change)
+        and change.replace
+        and has_text(commits, passage, version)
+        and not is_translated(commits, passage, version)
+        and not is_replaced(commits, passage, version)))
+
+  longer = commits + [next]
+  prove is_translated(longer, passage, version)
+    == (is_translated(commits, passage, version) or any translation in next.translations {
+      translation.passage == passage and translation.version == version
+    })
+
+  prove every number in 1..=commits.size {
+    is_replacing(longer, passage, number) == is_replacing(commits, passage, number)
+  }
+
+  prove every number in version + 1..=commits.size {
+    if has_text(commits, passage, version)
+        and not is_translated(commits, passage, version)
+        and is_replacing(commits, passage, number) {
+      is_replaced(commits, passage, version)
+    }
+  } by {
+    some_is_first(commits, passage, version, number)
+  }
+}
+
+proof fn some_is_first(commits: [Transaction], passage: Passage, version: Version, later: Int) {
+  decreases later
+  require has_text(commits, passage, version) and not is_translated(commits, passage, version)
+  claim if version < later and is_replacing(commits, passage, later) {
+    is_replaced(commits, passage, version)
+  }
+
+  prove every between in version + 1..later {
+    if is_replacing(commits, passage, between) { is_replaced(commits, passage, version) }
+  } by {
+    some_is_first(commits, passage, version, between)
+  }
+
+  prove if version < later and is_replacing(commits, passage, later) {
+    is_replaced(commits, passage, version) or is_replaced_by(commits, passage, version, later)
+  }
+}
+
 fn History.refusal(self, transaction: Transaction) -> Refusal? {
   claim (result is none) == is_allowed(@commits, transaction)
 

@@ -1,5 +1,7 @@
 // Which edits are public. That's worked out from the history and never stored, so there's no step
 // between a commit and its release for a crash to interrupt.
+part proofs/release
+
 import ./history {
   History, extends, has_text, has_version, is_ascending, is_replaced, is_replaced_by, is_translated,
 }
@@ -7,6 +9,10 @@ import ./transaction { Passage, Transaction, Version }
 
 // Whether neither the commit nor any edit that it waits for lacks a translation that's needed.
 pub spec fn is_ready(commits: [Transaction], number: Int) -> Bool {
+  opaque
+
+  claim if result { 1 <= number <= commits.size }
+
   1 <= number <= commits.size and every other in 1..=commits.size {
     if rests_on(commits, number, other) { is_complete(commits, other) }
   }
@@ -34,12 +40,16 @@ pub spec fn replaces(commits: [Transaction], later: Int, earlier: Int) -> Bool {
 }
 
 pub spec fn waits_for(commits: [Transaction], number: Int, other: Int) -> Bool {
+  claim if result { 1 <= number <= commits.size and 1 <= other <= commits.size }
+
   builds_on(commits, number, other) or replaces(commits, other, number)
 }
 
 // Whether the edit is the other, or waits for it through any number of edits. Waiting can go in a
 // circle, since a replacement builds on what it replaced.
 pub spec fn rests_on(commits: [Transaction], number: Int, other: Int) -> Bool {
+  opaque
+
   any steps: Steps { reaches(commits, number, other, steps.count) }
 }
 
@@ -62,6 +72,12 @@ pub fn released(history: History) -> Set<Version> {
   is_held = held_flags(history)
   var ready = Set<Version>()
   for index in 0..history.size() {
+    invariant every number: Version {
+      ready.has(number) == (number <= index and not is_held[number - 1])
+    }
+
+    invariant is_ascending(ready.keys())
+
     if not is_held[index] { _ = ready.add(index + 1) }
   }
 
@@ -71,36 +87,130 @@ pub fn released(history: History) -> Set<Version> {
 // Starts from the edits that lack a translation, and spreads to whatever waits for a held edit.
 // Commit n is at index n - 1.
 fn held_flags(history: History) -> List<Bool> {
+  spec commits = history.commits
+  claim result.size == commits.size
+  claim every number in 1..=commits.size { result[number - 1] == not is_ready(commits, number) }
+
   var is_held = List.filled(history.size(), false), pending = List<Version>()
   var waiters = List.filled(history.size(), List<Version>())
-  for number in 1..=history.size() {
+  for index in 0..history.size() {
+    invariant is_held.size == commits.size and waiters.size == commits.size
+    invariant every number in 1..=commits.size {
+      is_held[number - 1] == (number <= index and not is_complete(commits, number))
+    }
+
+    invariant every number: Version {
+      pending.has(number) == (number <= index and is_held[number - 1])
+    }
+
+    invariant every other in 1..=commits.size {
+      every number: Version {
+        waiters[other - 1].has(number)
+          == (number <= index
+            and is_complete(commits, number)
+            and is_awaited(commits, number, other))
+      }
+    }
+
+    number: Version = index + 1
     if untranslated(history, number).is_empty() {
-      for other in awaited(history, number) { waiters[other - 1].push(number) }
+      add_waiter(edit waiters, awaited(history, number), number)
     } else {
-      is_held[number - 1] = true
+      is_held[index] = true
       pending.push(number)
     }
   }
 
+  prove every number in 1..=commits.size {
+    if is_held[number - 1] { not is_ready(commits, number) }
+  } by {
+    ready_is_complete(commits, number)
+  }
+
+  prove every other in 1..=commits.size {
+    every number in waiters[other - 1] {
+      number <= commits.size and (is_ready(commits, other) or not is_ready(commits, number))
+    }
+  } by {
+    awaited_is_waited_for(history, number, other)
+    awaited_is_ready(commits, number, other)
+  }
+
   while pending.pop() is some(held) {
-    for waiter in waiters[held - 1] {
-      if not is_held[waiter - 1] {
-        is_held[waiter - 1] = true
-        pending.push(waiter)
+    invariant is_held.size == commits.size
+    invariant every number in pending { number <= commits.size and is_held[number - 1] }
+    invariant every number in 1..=commits.size {
+      if is_held[number - 1] { not is_ready(commits, number) } else { is_complete(commits, number) }
+    }
+
+    invariant every other: Version {
+      if other <= commits.size and is_held[other - 1] and not pending.has(other) {
+        every number in waiters[other - 1] { is_held[number - 1] }
       }
     }
+
+    hold(edit is_held, edit pending, waiters[held - 1])
+  }
+
+  prove every number in 1..=commits.size { is_held[number - 1] or is_ready(commits, number) } by {
+    free_edits_are_ready(history, is_held, number)
   }
 
   is_held
+}
+
+fn add_waiter(edit waiters: List<List<Version>>, others: [Version], waiter: Version) {
+  proved require every other in others { other <= waiters.size }
+  claim waiters.size == (old waiters).size
+  claim every at in 0..waiters.size {
+    every number: Version {
+      waiters[at].has(number)
+        == ((old waiters)[at].has(number)
+          or (number == waiter and any other in others { other == at + 1 }))
+    }
+  }
+
+  for other in others { waiters[other - 1].push(waiter) }
+}
+
+// Marks the edits as held, and adds those that weren't yet to `pending`.
+fn hold(edit is_held: List<Bool>, edit pending: List<Version>, edits: [Version]) {
+  proved require every number in edits { number <= is_held.size }
+  claim is_held.size == (old is_held).size
+  claim every at in 0..is_held.size {
+    is_held[at] == ((old is_held)[at] or any number in edits { number == at + 1 })
+  }
+
+  claim every number: Version {
+    pending.has(number)
+      == ((old pending).has(number) or (edits.has(number) and not (old is_held)[number - 1]))
+  }
+
+  for number in edits {
+    if not is_held[number - 1] {
+      is_held[number - 1] = true
+      pending.push(number)
+    }
+  }
 }
 
 // Returns the edits that this one waits for directly: its parents, and those that replaced its
 // texts.
 pub fn awaited(history: History, number: Version) -> List<Version> {
   proved require number <= history.size()
+  claim every other: Version {
+    result.has(other) == is_awaited(history.commits, number, other)
+  }
+
+  claim every other in result { other <= history.size() }
 
   commit = history.commits[number - 1]
   parents(commit) + commit.changes.filter_map((passage, _) => history.replacement(passage, number))
+}
+
+pub spec fn is_awaited(commits: [Transaction], number: Int, other: Int) -> Bool {
+  1 <= number <= commits.size
+    and (is_parent(commits[number - 1], other) or replaces(commits, other, number))
 }
 
 // Returns the edits that this one builds on directly: those of its bases, and of its `after`.
@@ -152,6 +262,14 @@ pub fn replacements(history: History, number: Version) -> Map<Passage, Version> 
     (passage, try history.replacement(passage, number))
   })
 
+  prove every passage: Passage, later: Version {
+    found.has((passage, later)) == is_replaced_by(history.commits, passage, number, later)
+  }
+
+  prove every passage: Passage, later: Version {
+    found.sorted().has((passage, later)) == found.has((passage, later))
+  }
+
   Map.of_pairs(found.sorted())
 }
 
@@ -171,113 +289,129 @@ pub spec fn lacks_translation(commits: [Transaction], passage: Passage, version:
     and not is_replaced(commits, passage, version)
 }
 
-// A passage's versions become ready in order.
-pub proof fn older_is_ready(commits: [Transaction], passage: Passage, older: Int, newer: Int) {
-  claim if older <= newer
-      and has_version(commits, passage, older)
-      and has_version(commits, passage, newer)
-      and is_ready(commits, newer) {
-    is_ready(commits, older)
-  }
-}
+// An edit and the one that replaced its text are released by the same commit. At no point up to
+// `later` is one ready without the other, or has the replaced text a translation to show readers.
+pub proof fn released_together(
+  now: [Transaction],
+  later: [Transaction],
+  passage: Passage,
+  version: Version,
+  replacer: Version,
+) {
+  require extends(later, now) and is_replaced_by(later, passage, version, replacer)
+  claim is_ready(now, version) == is_ready(now, replacer)
+  claim not is_translated(now, passage, version)
 
-// Any older version of a passage comes before its base, so only the base needs to be looked at.
-pub proof fn parents_are_enough(history: History, number: Version) {
-  require number <= history.size()
+  prove not is_translated(now, passage, version)
 
-  spec commits = history.commits
-  claim if every parent in 1..number {
-    if is_parent(commits[number - 1], parent) { is_ready(commits, parent) }
-  } {
-    every earlier in 1..number {
-      if builds_on(commits, number, earlier) { is_ready(commits, earlier) }
-    }
-  }
-
-  prove every passage, change in commits[number - 1].changes {
-    every earlier in 1..number {
-      if has_version(commits, passage, earlier) {
-        change.base is some(base)
-          and base < number
-          and is_parent(commits[number - 1], base)
-          and (is_ready(commits, earlier) or not is_ready(commits, base))
-      }
-    }
+  if replacer <= now.size {
+    prove is_replaced_by(now, passage, version, replacer)
+    prove replaces(now, replacer, version) and builds_on(now, replacer, version)
+    awaited_is_ready(now, version, replacer)
+    awaited_is_ready(now, replacer, version)
+  } else if version <= now.size {
+    prove lacks_translation(now, passage, version)
+    ready_is_complete(now, version)
   }
 }
 
 // No later commit takes a released edit back from readers.
 pub proof fn stays_ready(commits: [Transaction], next: Transaction, number: Int) {
-  decreases number
   claim if is_ready(commits, number) { is_ready(commits + [next], number) }
 
-  if not is_ready(commits, number) { return }
   longer = commits + [next]
-
-  prove every earlier in 1..number {
-    if is_ready(commits, earlier) { is_ready(longer, earlier) }
+  prove every member in 1..=longer.size {
+    if is_ready(commits, member) {
+      is_complete(longer, member) and every other in 1..=longer.size {
+        if waits_for(longer, member, other) { is_ready(commits, other) }
+      }
+    }
   } by {
-    stays_ready(commits, next, earlier)
+    ready_is_complete(commits, member)
+    stays_complete(commits, longer, member)
+    prove every other in 1..=longer.size {
+      if waits_for(longer, member, other) { is_ready(commits, other) }
+    } by {
+      awaited_is_ready(commits, member, other)
+    }
+  }
+
+  all_are_ready(longer, member => is_ready(commits, member), number)
+}
+
+// An edit that's fully translated, along with all that it builds on, is never held. Where nothing
+// has been replaced, no other is released.
+pub proof fn translated_is_ready(commits: [Transaction], number: Int) {
+  decreases number
+  claim if is_translated_throughout(commits, number) { is_ready(commits, number) }
+  claim if is_ready(commits, number)
+      and every passage: Passage, version: Version { not is_replaced(commits, passage, version) } {
+    is_translated_throughout(commits, number)
+  }
+
+  all_are_ready(commits, member => is_translated_throughout(commits, member), number)
+  ready_is_complete(commits, number)
+  prove every earlier in 1..number {
+    if is_ready(commits, number)
+        and builds_on(commits, number, earlier)
+        and every passage: Passage, version: Version {
+          not is_replaced(commits, passage, version)
+        } {
+      is_translated_throughout(commits, earlier)
+    }
+  } by {
+    awaited_is_ready(commits, number, earlier)
+    translated_is_ready(commits, earlier)
   }
 }
 
-// Whatever else is committed, an edit is released exactly when the texts that were missing from it
-// and from the edits that it rests on have all been translated. Those are what `todo EDIT` lists.
+// Whether the commit and everything that it builds on are fully translated.
+pub spec fn is_translated_throughout(commits: [Transaction], number: Int) -> Bool {
+  decreases number
+
+  is_fully_translated(commits, number) and every earlier in 1..number {
+    if builds_on(commits, number, earlier) { is_translated_throughout(commits, earlier) }
+  }
+}
+
+pub spec fn is_fully_translated(commits: [Transaction], number: Int) -> Bool {
+  1 <= number <= commits.size and every passage, change in commits[number - 1].changes {
+    change.to is :removed or is_translated(commits, passage, number)
+  }
+}
+
+// Whatever else is committed, so long as it replaces nothing, an edit is released exactly when the
+// texts that were missing from it and from the edits that it rests on have all been translated.
+// Those are what `todo EDIT` lists.
 pub proof fn missing_texts_release(now: [Transaction], later: [Transaction], number: Version) {
   require extends(later, now) and number <= now.size
+  require every passage: Passage, version: Version, replacer: Version {
+    is_replaced_by(later, passage, version, replacer)
+      == is_replaced_by(now, passage, version, replacer)
+  }
+
   claim is_ready(later, number) == every passage: Passage, version: Version {
     if rests_on(now, number, version) and lacks_translation(now, passage, version) {
       is_translated(later, passage, version)
     }
   }
 
-  prove every version in 1..=number {
-    if is_ready(later, number) and rests_on(now, number, version) { is_ready(later, version) }
-  } by {
-    ready_all_the_way_down(now, later, number, version)
-  }
-
-  ready_from_the_bottom_up(now, later, number, number)
-}
-
-proof fn ready_all_the_way_down(
-  now: [Transaction],
-  later: [Transaction],
-  number: Int,
-  version: Int,
-) {
-  decreases number - version
-  require extends(later, now)
-  claim if is_ready(later, number) and rests_on(now, number, version) { is_ready(later, version) }
-
-  prove every middle in version + 1..=number {
-    if is_ready(later, number) and rests_on(now, number, middle) { is_ready(later, middle) }
-  } by {
-    ready_all_the_way_down(now, later, number, middle)
-  }
-}
-
-proof fn ready_from_the_bottom_up(
-  now: [Transaction],
-  later: [Transaction],
-  number: Version,
-  middle: Version,
-) {
-  decreases middle
-  require extends(later, now) and middle <= number <= now.size
-
-  spec is_done = every passage: Passage, version: Version {
-    if rests_on(now, number, version) and lacks_translation(now, passage, version) {
-      is_translated(later, passage, version)
+  prove every member in 1..=now.size {
+    every other in 1..=later.size {
+      waits_for(later, member, other) == waits_for(now, member, other)
     }
   }
 
-  claim if is_done and rests_on(now, number, middle) { is_ready(later, middle) }
-
-  if not (is_done and rests_on(now, number, middle)) { return }
-  prove every earlier in 1..middle {
-    if builds_on(later, middle, earlier) { is_ready(later, earlier) }
+  prove every other in 1..=later.size {
+    rests_on(later, number, other) == (other <= now.size and rests_on(now, number, other))
   } by {
-    ready_from_the_bottom_up(now, later, number, earlier)
+    rests_on_the_same(now, later, number, other)
+  }
+
+  prove every passage: Passage, version: Version {
+    if version <= now.size {
+      lacks_translation(later, passage, version)
+        == (lacks_translation(now, passage, version) and not is_translated(later, passage, version))
+    }
   }
 }

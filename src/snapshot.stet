@@ -1,5 +1,7 @@
 // What readers get: the newest released version of each passage, in both languages.
-import ./history { History, has_text, has_version, is_translated, matches_source }
+import ./history {
+  History, has_text, has_version, is_replaced, is_replaced_by, is_translated, matches_source,
+}
 import ./release { is_ready }
 import ./transaction { Passage, Transaction, Translation, Version, page_of }
 
@@ -14,6 +16,9 @@ pub fn of(history: History) -> Snapshot {
       and matches_source(commits, pair)
       and any commit in commits { commit.translations.has(pair) }
   }
+
+  // No text that was replaced is among them.
+  claim every passage, pair in result { not is_replaced(commits, passage, pair.version) }
 
   // Readers get each passage's newest ready version, unless that version removes it.
   claim every passage, pair in result { is_newest_ready(commits, passage, pair.version) }
@@ -39,6 +44,22 @@ pub fn of(history: History) -> Snapshot {
 
   prove every passage: Passage, version: Version {
     is_newest_ready(commits, passage, version) == (versions.get(passage) == version)
+  }
+
+  // The newest ready version wasn't replaced, or its replacement would be ready too.
+  prove every passage: Passage, version: Version {
+    if is_newest_ready(commits, passage, version) and has_text(commits, passage, version) {
+      is_translated(commits, passage, version)
+    }
+  } by {
+    release.ready_is_complete(commits, version)
+    prove every later in 1..=commits.size {
+      not is_replaced_by(commits, passage, version, later)
+    } by {
+      if is_replaced_by(commits, passage, version, later) {
+        release.released_together(commits, commits, passage, version, later)
+      }
+    }
   }
 
   // A passage's versions become ready in order, so a newer one never shows a held edit's work.

@@ -1,7 +1,7 @@
 // What each command that only reads prints: lines of JSON, or the rows that become them.
 import json { Json }
 import ./blockers { Held, explains, is_oldest_first }
-import ./history { History, has_text, has_version, is_edit, is_latest, matches_source }
+import ./history { History, has_text, has_version, is_edit, is_latest, is_replaced, matches_source }
 import ./release { is_ready, lacks_translation, rests_on }
 import ./snapshot { Pages, is_laid_out, is_newest_ready, is_public, shows }
 import ./store { Record }
@@ -41,6 +41,13 @@ fn reading(history: History, names: [Text]) -> Reading {
   claim if succeeds {
     every _, page in result.pages {
       every pair in page { matches_source(commits, pair) }
+    }
+  }
+
+  // No text that was replaced is shown.
+  claim if succeeds {
+    every pair: Translation {
+      if shows(result.pages, pair) { not is_replaced(commits, pair.passage, pair.version) }
     }
   }
 
