@@ -127,13 +127,6 @@ proof fn newly_replaced(start: [Transaction], commits: [Transaction], row: Repla
   claim is_replaced_after(commits, start.size, row)
     == (is_replaced(commits, row.passage, row.version)
       and not is_replaced(start, row.passage, row.version))
-
-  prove every later in 1..=start.size {
-    if is_replaced(commits, row.passage, row.version) {
-      is_replaced_by(commits, row.passage, row.version, later)
-        == is_replaced_by(start, row.passage, row.version, later)
-    }
-  }
 }
 
 // Returns what the commits after `last` replaced, in order of version and then of name.

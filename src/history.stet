@@ -311,16 +311,6 @@ pub proof fn replaces_just_then(
         and not is_translated(commits, passage, version)
         and not is_replaced(commits, passage, version)))
 
-  longer = commits + [next]
-  prove is_translated(longer, passage, version)
-    == (is_translated(commits, passage, version) or any translation in next.translations {
-      translation.passage == passage and translation.version == version
-    })
-
-  prove every number in 1..=commits.size {
-    is_replacing(longer, passage, number) == is_replacing(commits, passage, number)
-  }
-
   prove every number in version + 1..=commits.size {
     if has_text(commits, passage, version)
         and not is_translated(commits, passage, version)
@@ -343,10 +333,6 @@ proof fn some_is_first(commits: [Transaction], passage: Passage, version: Versio
     if is_replacing(commits, passage, between) { is_replaced(commits, passage, version) }
   } by {
     some_is_first(commits, passage, version, between)
-  }
-
-  prove if version < later and is_replacing(commits, passage, later) {
-    is_replaced(commits, passage, version) or is_replaced_by(commits, passage, version, later)
   }
 }
 

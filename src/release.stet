@@ -137,7 +137,6 @@ fn held_flags(history: History) -> List<Bool> {
   }
 
   while pending.pop() is some(held) {
-    invariant is_held.size == commits.size
     invariant every number in pending { number <= commits.size and is_held[number - 1] }
     invariant every number in 1..=commits.size {
       if is_held[number - 1] { not is_ready(commits, number) } else { is_complete(commits, number) }
@@ -302,16 +301,15 @@ pub proof fn released_together(
   claim is_ready(now, version) == is_ready(now, replacer)
   claim not is_translated(now, passage, version)
 
-  prove not is_translated(now, passage, version)
-
   if replacer <= now.size {
     prove is_replaced_by(now, passage, version, replacer)
+
+    // Each waits for the other.
     prove replaces(now, replacer, version) and builds_on(now, replacer, version)
     awaited_is_ready(now, version, replacer)
-    awaited_is_ready(now, replacer, version)
   } else if version <= now.size {
+    // Until it's replaced, the text holds its own edit back.
     prove lacks_translation(now, passage, version)
-    ready_is_complete(now, version)
   }
 }
 
@@ -320,6 +318,8 @@ pub proof fn stays_ready(commits: [Transaction], next: Transaction, number: Int)
   claim if is_ready(commits, number) { is_ready(commits + [next], number) }
 
   longer = commits + [next]
+
+  // A ready edit has nothing left to replace, so it never comes to wait for more.
   prove every member in 1..=longer.size {
     if is_ready(commits, member) {
       is_complete(longer, member) and every other in 1..=longer.size {
@@ -328,7 +328,6 @@ pub proof fn stays_ready(commits: [Transaction], next: Transaction, number: Int)
     }
   } by {
     ready_is_complete(commits, member)
-    stays_complete(commits, longer, member)
     prove every other in 1..=longer.size {
       if waits_for(longer, member, other) { is_ready(commits, other) }
     } by {
@@ -350,7 +349,6 @@ pub proof fn translated_is_ready(commits: [Transaction], number: Int) {
   }
 
   all_are_ready(commits, member => is_translated_throughout(commits, member), number)
-  ready_is_complete(commits, number)
   prove every earlier in 1..number {
     if is_ready(commits, number)
         and builds_on(commits, number, earlier)
@@ -396,22 +394,9 @@ pub proof fn missing_texts_release(now: [Transaction], later: [Transaction], num
     }
   }
 
-  prove every member in 1..=now.size {
-    every other in 1..=later.size {
-      waits_for(later, member, other) == waits_for(now, member, other)
-    }
-  }
-
   prove every other in 1..=later.size {
     rests_on(later, number, other) == (other <= now.size and rests_on(now, number, other))
   } by {
     rests_on_the_same(now, later, number, other)
-  }
-
-  prove every passage: Passage, version: Version {
-    if version <= now.size {
-      lacks_translation(later, passage, version)
-        == (lacks_translation(now, passage, version) and not is_translated(later, passage, version))
-    }
   }
 }

@@ -47,8 +47,6 @@ proof fn rests_by_steps(commits: [Transaction], number: Int, other: Int, steps: 
 
 pub proof fn rests_on_itself(commits: [Transaction], number: Int) {
   claim rests_on(commits, number, number)
-
-  rests_by_steps(commits, number, number, Steps { count: 0 })
 }
 
 pub proof fn rests_on_next(commits: [Transaction], number: Int, middle: Int, other: Int) {
@@ -77,8 +75,6 @@ proof fn rests_are_closed(commits: [Transaction], number: Int) {
   } by {
     rests_on_next(commits, number, middle, other)
   }
-
-  rests_on_itself(commits, number)
 }
 
 proof fn rests_on_the_same(now: [Transaction], later: [Transaction], number: Version, other: Int) {
@@ -92,15 +88,12 @@ proof fn rests_on_the_same(now: [Transaction], later: [Transaction], number: Ver
   claim rests_on(later, number, other) == (other <= now.size and rests_on(now, number, other))
 
   rests_are_closed(now, number)
-  rests_are_closed(later, number)
   stays_inside(now, member => rests_on(later, number, member), number, other)
   stays_inside(later, member => member <= now.size and rests_on(now, number, member), number, other)
 }
 
 pub proof fn ready_is_complete(commits: [Transaction], number: Int) {
   claim if is_ready(commits, number) { is_complete(commits, number) }
-
-  rests_on_itself(commits, number)
 }
 
 pub proof fn awaited_is_ready(commits: [Transaction], number: Int, other: Int) {
@@ -110,7 +103,6 @@ pub proof fn awaited_is_ready(commits: [Transaction], number: Int, other: Int) {
 
   if not waits_for(commits, number, other) { return }
   rests_are_closed(commits, number)
-  prove rests_on(commits, number, other)
   prove every far in 1..=commits.size {
     if rests_on(commits, other, far) { rests_on(commits, number, far) }
   } by {
@@ -131,25 +123,6 @@ proof fn all_are_ready(commits: [Transaction], is_in: fn(Int) -> Bool, number: I
     if is_in(number) and rests_on(commits, number, other) { is_in(other) }
   } by {
     stays_inside(commits, is_in, number, other)
-  }
-}
-
-// A complete edit has nothing left to replace, so it never comes to wait for more.
-proof fn stays_complete(now: [Transaction], later: [Transaction], number: Int) {
-  require extends(later, now) and is_complete(now, number)
-  claim is_complete(later, number)
-  claim every other in 1..=later.size {
-    if waits_for(later, number, other) { waits_for(now, number, other) }
-  }
-
-  prove every passage: Passage {
-    if is_translated(now, passage, number) { is_translated(later, passage, number) }
-  }
-
-  prove every passage: Passage, replacer: Version {
-    if is_replaced_by(now, passage, number, replacer) {
-      is_translated(later, passage, number) or is_replaced_by(later, passage, number, replacer)
-    }
   }
 }
 
@@ -271,7 +244,6 @@ proof fn ready_is_closed(history: History) {
       }
     }
   } by {
-    awaited_is_waited_for(history, number, other)
     awaited_is_ready(commits, number, other)
   }
 }
@@ -292,11 +264,6 @@ pub proof fn held_has_reason(history: History, number: Version) {
   }
 
   ready_is_closed(history)
-  prove every member in 1..=commits.size {
-    if is_ready(commits, member) { is_complete(commits, member) }
-  } by {
-    ready_is_complete(commits, member)
-  }
 
   awaited_are_enough(history, member => member == number or is_ready(commits, member))
   all_are_ready(commits, member => member == number or is_ready(commits, member), number)
