@@ -44,6 +44,33 @@ $ tandem site drafts bags
 {"passage":"bags/limit","version":3,"content":{"en":"Two bags"},"released":false}
 ```
 
+## Correcting text before it's translated
+Mona commits the wrong fee, and corrects it with `"replace":true`. Nobody has to translate "Fee 600",
+and readers never get it. Her first edit waits for the second, and they go public together.
+
+```console
+$ echo '{"author":"mona","changes":{"bags/fee":{"to":{"en":"Fee 600"}}}}' | tandem site commit
+{"commits":[5],"released":[]}
+$ echo '{"author":"mona","changes":{"bags/fee":{"base":5,"to":{"en":"Fee 60"},"replace":true}}}' | tandem site commit
+{"commits":[6],"released":[],"replaced":[{"passage":"bags/fee","version":5}]}
+$ tandem site blockers 5
+{"edit":5,"author":"mona","untranslated":[],"waits_for":[],"replaced_by":{"bags/fee":6}}
+{"edit":6,"author":"mona","untranslated":["bags/fee"],"waits_for":[5]}
+$ tandem site todo 5
+{"passage":"bags/fee","version":6,"en":"Fee 60"}
+$ echo '{"author":"omar","translations":[{"passage":"bags/fee","version":6,"en":"Fee 60","ar":"الرسم 60"}]}' | tandem site commit
+{"commits":[7],"released":[5,6]}
+```
+
+There are two limits.
+- A text that's already translated is never replaced, even if it's held. It can still go public
+  before its correction.
+- Each replacement makes the older edits wait for newer text. Replacing busy passages faster than
+  they're translated holds them all.
+
+Upgrade every copy of `tandem` before anyone uses `replace`. An earlier release reports the first
+commit that has it as damaged.
+
 ## Commands
 | `tandem STORE …` | What it does |
 |-|-|
@@ -52,7 +79,7 @@ $ tandem site drafts bags
 | `read [PAGE…]` | Prints public pages from one snapshot, with their passages in order of name. |
 | `drafts [PAGE…]` | Lists each passage's latest version, which is the base for its next change. |
 | `todo [EDIT] [--into en\|ar]` | Lists the texts to translate, or just those that one edit's release needs. |
-| `blockers [EDIT]` | Lists the held edits and why, or just one and all the held edits under it. |
+| `blockers [EDIT]` | Lists the held edits and why, or just one and all the held edits that it waits for. |
 | `log [PASSAGE]` | Lists the commits, or just those that change or translate one passage. |
 
 `read`, `drafts`, `blockers` and `log` take `--at COMMIT`, to answer as things stood then. Pass a
@@ -69,10 +96,18 @@ transaction has an `author`, and either `changes` or `translations`.
 - `changes` gives each passage a `to`, which is `{"en":"…"}`, `{"ar":"…"}` or `"removed"`, and a
   `base`, which has to be its latest version. A new passage has no base. A removal needs no
   translation.
+- A change, even a removal, may have `"replace":true`. It *replaces* each earlier version of its
+  passage that, just then, has text, has no translation and isn't replaced already. The receipt lists
+  those under `replaced`.
 - `after`, as in `"after":{"bags/limit":3}`, names versions of other passages that an edit relies on.
   An edit *builds on* those edits, and on every earlier edit of a passage that it changes.
 - `translations` lists pairs. Each has to repeat its version's own text exactly, and a version can be
-  translated once.
+  translated once. A replaced version needs no translation, and is refused one.
+
+An edit *waits for* those that it builds on, and those that replaced its texts. It's released when
+neither it nor any edit that it waits for, however indirectly, lacks a translation that's needed. In
+`blockers`, `waits_for` has the held edits that it builds on directly, and `replaced_by` has its
+replacements.
 
 Every character in a new passage's name has to be visible: no white space, controls or marks that
 aren't drawn, such as U+200F. The one exception is a plain space between two visible characters,
@@ -100,8 +135,12 @@ Each command reads the whole history into memory. With 200,000 short commits (33
 These are proved, for every history that's in memory:
 
 **Readers**
-- An edit is released exactly when it and everything it builds on are fully translated. No later
-  commit takes that back.
+- An edit is released exactly when neither it nor any edit that it waits for, however indirectly,
+  lacks a translation that's needed. No later commit takes that back.
+- An edit that's fully translated, along with all that it builds on, is never held. Where nothing has
+  been replaced, no other edit is released.
+- `read` never shows a replaced version, at any commit before or after it was replaced. Its edit and
+  the edit that replaced it are released by the same commit.
 - The JSON that `read` prints has each passage's newest released version, unless that removes it,
   once and under its own page. It has nothing else, and leaves out only pages that weren't named.
   A name is refused exactly when its page has no public passage.
@@ -112,24 +151,30 @@ These are proved, for every history that's in memory:
 
 **Writers**
 - A new transaction is accepted exactly when its bases are the latest, what it removes or names in
-  `after` exists, its translations match versions that have none yet, the passages that it starts
-  have no hidden character in their names, and it has no invisible text, except on both sides of a
-  pair. Earlier commits never change.
+  `after` exists, its translations match versions that have none yet and weren't replaced, the
+  passages that it starts have no hidden character in their names, and it has no invisible text,
+  except on both sides of a pair. Earlier commits never change.
+- A change with `replace` replaces exactly the earlier versions of its passage that, just then, have
+  text, have no translation and aren't replaced already. Nothing else replaces a version, and no
+  commit undoes that.
 - No batch adds a pair that's visible in just one language, or starts a passage with a hidden
   character in its name. Which characters count as visible is only tested.
 - A repeat is always found, gets its old number and adds nothing.
 - A batch is accepted exactly when each line is a repeat, or is accepted after the lines before it.
   It then adds its new lines in order, and nothing else. Otherwise the first refused line is named.
 - Each number in a receipt is that of the transaction on that line. `released` has exactly the edits
-  that the batch made public, once each and oldest first.
+  that the batch made public, once each and oldest first. `replaced` has exactly the versions that it
+  replaced, once each.
 
 **What's left to do**
-- `blockers` has every held edit and no other, with exactly its untranslated passages, and exactly
-  the held edits that wrote its bases or that it names in `after`. Each has at least one reason.
-- `blockers EDIT` has exactly the held ones among that edit and all that it builds on, however
+- `blockers` has every held edit and no other, with exactly the passages that still need translating,
+  the held edits that wrote its bases or that it names in `after`, and the edits that replaced its
+  texts, which are held too. Each has at least one reason.
+- `blockers EDIT` has exactly the held ones among that edit and all that it waits for, however
   indirectly.
-- `todo` has exactly those edits' untranslated texts, once each, or those for one language with
-  `--into`. Translating all of `todo EDIT` releases that edit, and nothing less does.
+- `todo` has exactly the texts that those edits still need translated, once each, or those for one
+  language with `--into`. So long as nothing more is replaced, translating all of `todo EDIT` releases
+  that edit, and nothing less does.
 - `drafts` has exactly the latest version of each passage on the pages that were asked for, once,
   with its content and whether it's released.
 
@@ -153,14 +198,14 @@ back, that the lock is still held, or what a crash leaves.
 **Only tested**
 - The whole command is compared with an independent model, on generated sessions of good, repeated
   and spoiled batches. That covers what the proofs leave out: which option goes where, the printed
-  JSON, the order of pages, drafts and jobs, a blocker's author, the reason for a refusal, `log`, and
-  that `--at N` gives what was shown just after commit N.
+  JSON, the order of pages, drafts, jobs and replaced texts, a blocker's author, the reason for a
+  refusal, `log`, and that `--at N` gives what was shown just after commit N.
 - Saving and loading are tried with simulated kills, power cuts, failing disks, damaged bytes, forged
   lines, a store from the first release, and commands that run at once. So is `cut`, along with the
   line that reports it. One run of faults isn't survived: if a sync of `cut` fails and that write
   can't be undone, a later power cut can lose up to 4 KB of what's added to it next.
-- Malformed input has example tests. A script runs histories of 200,000 commits, and real writers
-  that race.
+- Malformed input has example tests. A script runs histories of 200,000 commits, 100,000
+  replacements, and real writers that race.
 
 **Checked at run time.** Every load checks the checksum and number of each commit that it reads, and
 puts it through the rules for accepting one again, except those against invisible text and hidden
