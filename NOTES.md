@@ -7,9 +7,9 @@ None.
 1. A reader never gets a passage paired with a translation of a different version.
 2. Passages that were changed in one transaction become public together, with a replacement standing
    in for what it replaced.
-3. An edit is public exactly when neither it nor any edit that it waits for, however indirectly, lacks
-   a translation that's needed. It waits for what it builds on, and for what replaced its texts. So
-   one that's fully translated, along with all that it builds on, is never held.
+3. An edit is public exactly when neither it nor any edit that it waits for, however indirectly,
+   lacks a translation that's needed. It waits for what it builds on, and for what replaced its
+   texts. So one that's fully translated, along with all that it builds on, is never held.
 4. Nobody overwrites an edit that they haven't seen, or another translator's work.
 5. Every held edit is listed with what holds it back.
 6. A commit is saved whole or not at all. Once anyone has been told of it, no crash loses it.
@@ -49,13 +49,14 @@ None.
   message gives the first such character's code, as in U+200F.
 - `after` may name any version that exists, and needn't name the latest.
 - Only a passage that has text can be removed. To bring it back, use the removal as the base.
-- Any change to a text needs a translation until it's replaced, even one that repeats earlier wording.
+- Any change to a text needs a translation until it's replaced, even one that repeats earlier
+  wording.
 - `read` fails, and prints nothing, if any page that it names has no public passage. `drafts` and
   `log` print nothing for a name that they don't know.
 - `commit` skips blank lines, and refuses input that has no transaction.
-- A repeated transaction has to match in everything, including its author, `replace` and the order of
-  its translations, but not the order of an object's keys. A `replace` that's false matches none at
-  all. A repeat releases and replaces nothing, so it adds only its number to a receipt.
+- A repeated transaction has to match in everything, including its author, `replace` and the order
+  of its translations, but not the order of an object's keys. A `replace` that's false is the same
+  as none. A repeat releases and replaces nothing, so it adds only its number to a receipt.
 - `init` leaves an existing store as it is. A history that isn't empty counts as one, even with no
   head.
 - A batch of nothing but repeats also moves what's past the head to `cut`.
