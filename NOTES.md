@@ -1,7 +1,11 @@
 # Notes
 
 ## Open questions
-None.
+- **May one translator correct another's pair?** Here they may, by naming its commit in `corrects`.
+  Rule 4 used to say that nobody overwrites "another translator's work", which was kept by refusing
+  every second translation, whoever sent it. The ticket lifts that refusal for `corrects`, and gives
+  none for the author, who is only whoever a transaction says. If a pair should be its author's alone
+  to correct, that's one more refusal in `History.commit`.
 
 ## Rules that must always hold
 1. A reader never gets a passage paired with a translation of a different version.
@@ -10,7 +14,8 @@ None.
 3. An edit is public exactly when neither it nor any edit that it waits for, however indirectly,
    lacks a translation that's needed. It waits for what it builds on, and for what replaced its
    texts. So one that's fully translated, along with all that it builds on, is never held.
-4. Nobody overwrites an edit that they haven't seen, or another translator's work.
+4. Nobody overwrites an edit or a translation that they haven't seen. A translator's work gives way
+   only to a correction that names its commit, and stays in the log.
 5. Every held edit is listed with what holds it back.
 6. A commit is saved whole or not at all. Once anyone has been told of it, no crash loses it.
 7. No new passage has a name with a hidden character in it.
@@ -19,6 +24,9 @@ None.
 10. Readers never get a replaced version, in any snapshot. Its edit and the edit that replaced it
     become public in the same commit.
 11. No commit takes a released edit back.
+12. A correction never changes the editor's text, or which edits are released.
+13. What `read --at` gave for a commit, it gives for good.
+14. Sending a transaction again never undoes a correction.
 
 ## Other rules
 - An edit builds on every earlier edit of a passage that it changes, and every edit whose version of
@@ -32,8 +40,13 @@ None.
 - `replaced` and `replaced_by` sort whole names, byte for byte, as `untranslated` does.
 - `replaced_by` and a refusal name the edit that replaced the version, even if that edit's text has
   been replaced since.
-- For now, a translation is corrected only by a new edit: commit the better wording, and translate
-  it back.
+- A pair with `"corrects":N` takes the place of the version's current translation, which commit N has
+  to have given. The version may be public, held or superseded. `read` shows the pair without
+  `corrects`, and `log` has both pairs.
+- `"corrects":null` is the same as none, as with `base`.
+- A correction may leave the wording as it is, or bring back an earlier one. It's still a new commit,
+  and the next correction has to name it.
+- A pair that misquotes its version is refused for that, even if its `corrects` is wrong too.
 - A translator's commit is saved whole, but each edit that it completes is released as soon as that
   edit is ready.
 - A batch has no end mark. If a script dies between two lines, those that it wrote are committed.
@@ -54,9 +67,10 @@ None.
 - `read` fails, and prints nothing, if any page that it names has no public passage. `drafts` and
   `log` print nothing for a name that they don't know.
 - `commit` skips blank lines, and refuses input that has no transaction.
-- A repeated transaction has to match in everything, including its author, `replace` and the order
-  of its translations, but not the order of an object's keys. A `replace` that's false is the same
-  as none. A repeat releases and replaces nothing, so it adds only its number to a receipt.
+- A repeated transaction has to match in everything, including its author, `replace`, `corrects` and
+  the order of its translations, but not the order of an object's keys. A `replace` that's false is
+  the same as none. A repeat releases, replaces and corrects nothing, so it adds only its number to a
+  receipt.
 - `init` leaves an existing store as it is. A history that isn't empty counts as one, even with no
   head.
 - A batch of nothing but repeats also moves what's past the head to `cut`.
