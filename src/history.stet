@@ -13,6 +13,7 @@ pub type History {
   versions: Map<Passage, List<Version>> = Map(),
   // Just those that were committed with `replace`.
   replacing: Map<Passage, List<Version>> = Map(),
+  // Where each version's current translation is.
   translated: Map<(Passage, Version), Place> = Map(),
 }
   // A passage's versions form one line: each was written by someone who read the one before it.
@@ -32,7 +33,13 @@ pub type History {
     every translation in commit.translations { matches_source(@commits, translation) }
   }
 
-  // The indexes agree with the commits. It follows that no version is translated twice.
+  // A version's translations form one line too: each but the first names the one before it.
+  claim every index, commit in @commits {
+    are_distinct(commit.translations)
+      and every translation in commit.translations { follows_last(@commits, index, translation) }
+  }
+
+  // The indexes agree with the commits.
   claim every passage: Passage {
     lists_versions(@commits, passage, versions_of(@versions, passage))
   }
@@ -40,8 +47,8 @@ pub type History {
     lists_replacing(@commits, passage, versions_of(@replacing, passage))
   }
   claim every index, commit in @commits {
-    every position, translation in commit.translations {
-      @translated.get(key_of(translation)) == Place { index, position }
+    every translation in commit.translations {
+      @translated.get(key_of(translation)) is some(place) and index <= place.index
     }
   }
   claim every key, place in @translated {
@@ -133,6 +140,39 @@ pub spec fn is_translated(commits: [Transaction], passage: Passage, version: Int
   }
 }
 
+pub spec fn translates(commit: Transaction, passage: Passage, version: Int) -> Bool {
+  any translation in commit.translations {
+    translation.passage == passage and translation.version == version
+  }
+}
+
+// Whether the pair's `corrects` is the last of the first `count` commits to translate its version,
+// or none if none of them does.
+spec fn follows_last(commits: [Transaction], count: Int, pair: Translation) -> Bool {
+  (if pair.corrects is some(number) {
+    number <= count
+      and number <= commits.size
+      and translates(commits[number - 1], pair.passage, pair.version)
+  } else {
+    true
+  })
+    and every index, commit in commits {
+      if (pair.corrects else 0) <= index < count {
+        not translates(commit, pair.passage, pair.version)
+      }
+    }
+}
+
+// Whether a translator committed this wording for the version, and no later commit corrected it.
+pub spec fn is_current(commits: [Transaction], pair: Translation) -> Bool {
+  any index, commit in commits {
+    (any translation in commit.translations { translation.for_readers() == pair })
+      and every later in index + 1..commits.size {
+        not translates(commits[later], pair.passage, pair.version)
+      }
+  }
+}
+
 pub spec fn is_replacing(commits: [Transaction], passage: Passage, version: Int) -> Bool {
   has_version(commits, passage, version) and commits[version - 1].changes[passage].replace
 }
@@ -168,6 +208,9 @@ pub type Refusal =
   | no_such_version(passage: Passage, version: Version)
   | different_source(passage: Passage, version: Version)
   | already_translated(passage: Passage, version: Version)
+  | nothing_to_correct(passage: Passage, version: Version)
+  | stale_correction(passage: Passage, version: Version, current: Version)
+  | corrected_twice(passage: Passage, version: Version)
   | replaced(passage: Passage, version: Version, later: Version)
   | blank_author
   | blank_text(passage: Passage)
@@ -194,13 +237,17 @@ pub fn History.change(self, passage: Passage, version: Version) -> read Change? 
   (try @commits.get(version - 1)).changes.get(passage)
 }
 
+// Returns the version's current translation, which is its last correction if it has any.
 pub fn History.translation(self, passage: Passage, version: Version) -> read Translation? {
   claim (result is not none) == is_translated(@commits, passage, version)
   claim if result is some(found) {
     found.passage == passage
       and found.version == version
       and matches_source(@commits, found)
-      and any commit in @commits { commit.translations.has(found) }
+      and every pair: Translation {
+        (key_of(pair) == key_of(found) and is_current(@commits, pair))
+          == (pair == found.for_readers())
+      }
   }
 
   place = try @translated.get((passage, version))
@@ -236,17 +283,18 @@ fn History.translation_refusal(self, translation: Translation) -> Refusal? {
   source = @change(passage, version) else return :no_such_version(passage, version)
   if @replacement(passage, version) is some(later) { return :replaced(passage, version, later) }
   if not translation.was_made_from(source.to) { return :different_source(passage, version) }
-  if @translated.has((passage, version)) { return :already_translated(passage, version) }
-  none
+
+  current: Version? = @translated.get((passage, version)).map(place => place.index + 1)
+  if translation.corrects == current { return none }
+  number = current else return :nothing_to_correct(passage, version)
+  if translation.corrects is none { return :already_translated(passage, version) }
+  :stale_correction(passage, version, number)
 }
 
 fn History.translations_refusal(self, translations: [Translation]) -> Refusal? {
   claim (result is none)
-    == (are_distinct(translations) and every translation in translations {
-      matches_source(@commits, translation)
-        and not @translated.has(key_of(translation))
-        and not is_replaced(@commits, translation.passage, translation.version)
-    })
+    == (are_distinct(translations)
+      and every translation in translations { may_translate(@commits, translation) })
 
   var seen = Set<(Passage, Version)>()
   for position, translation in translations {
@@ -255,9 +303,10 @@ fn History.translations_refusal(self, translations: [Translation]) -> Refusal? {
     }
 
     if @translation_refusal(translation) is some(reason) { return reason }
-    if not seen.add(key_of(translation)) {
-      return :already_translated(translation.passage, translation.version)
-    }
+    if seen.add(key_of(translation)) { continue }
+    (passage, version) = key_of(translation)
+    if translation.corrects is none { return :already_translated(passage, version) }
+    return :corrected_twice(passage, version)
   }
 
   none
@@ -274,11 +323,13 @@ spec fn is_allowed(commits: [Transaction], transaction: Transaction) -> Bool {
   (every passage, change in transaction.changes { may_change(commits, passage, change) })
     and (every passage, version in transaction.after { has_version(commits, passage, version) })
     and are_distinct(transaction.translations)
-    and every translation in transaction.translations {
-      matches_source(commits, translation)
-        and not is_translated(commits, translation.passage, translation.version)
-        and not is_replaced(commits, translation.passage, translation.version)
-    }
+    and every translation in transaction.translations { may_translate(commits, translation) }
+}
+
+spec fn may_translate(commits: [Transaction], translation: Translation) -> Bool {
+  matches_source(commits, translation)
+    and follows_last(commits, commits.size, translation)
+    and not is_replaced(commits, translation.passage, translation.version)
 }
 
 pub spec fn may_change(commits: [Transaction], passage: Passage, change: Change) -> Bool {

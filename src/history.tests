@@ -1,4 +1,4 @@
-import ./samples { editing, history_of, replacing, translating }
+import ./samples { correcting, editing, history_of, replacing, translating }
 
 test "a version has its edit's number, whichever language it's in" {
   history = history_of([
@@ -64,7 +64,7 @@ test "a translation of other text than its version's is refused" {
   )
 }
 
-test "a version is translated only once" {
+test "without corrects, a version is translated only once" {
   var history = fee_changed_twice()
   expect history.add(translating([
     ("bags/fee", 2, "100", "مئة"),
@@ -77,6 +77,41 @@ test "a version is translated only once" {
     "bags/fee",
     2,
   )
+}
+
+test "a correction has to name the commit that gave the current translation" {
+  var history = fee_changed_twice()
+  expect history.add(correcting(each(1, 3), [
+    ("bags/fee", 2, "100", "مئة"),
+  ])) fails :nothing_to_correct("bags/fee", 2)
+
+  history.add(translating([("bags/fee", 2, "1000", "مئة")]))
+  history.add(correcting(3, [("bags/fee", 2, "10", "مئة")]))
+  late = correcting(each(2, 3, 5, Int.max_value()), [("bags/fee", 2, "100", "مئة")])
+  expect history.add(late) fails :stale_correction("bags/fee", 2, 4)
+  expect history.translation("bags/fee", 2)?.en == "10"
+
+  history.add(correcting(4, [("bags/fee", 2, "100", "مئة")]))
+  expect history.translation("bags/fee", 2)?.en == "100" and history.latest("bags/fee") == 2
+}
+
+test "a correction can't change the editor's text, or have a version twice" {
+  var history = fee_changed_twice()
+  history.add(translating([("bags/fee", 1, "Free", "مئة")]))
+  expect history.add(correcting(3, [("bags/fee", 1, "100", "مئة")])) fails :different_source(
+    "bags/fee",
+    1,
+  )
+
+  twice =
+    correcting(3, [("bags/fee", 1, "Free", "مجانا"), ("bags/fee", 1, "Free", each("مجانا", "حر"))])
+  expect history.add(twice) fails :corrected_twice("bags/fee", 1)
+
+  // A pair can't correct another in its own transaction.
+  var both = translating([("bags/fee", 2, "1000", "مئة"), ("bags/fee", 2, "100", "مئة")])
+  both.translations[1].corrects = 4
+  expect history.add(both) fails :nothing_to_correct("bags/fee", 2)
+  expect history.size() == 3
 }
 
 test "a transaction that's sent again gets its old number, however much has happened since" {

@@ -88,6 +88,12 @@ fn describe(refusal: Refusal) -> Text {
     :no_such_version(passage, version) => "{passage} has no version {version}"
     :different_source(passage, version) => "that isn't the text of version {version} of {passage}"
     :already_translated(passage, version) => "version {version} of {passage} is already translated"
+    :nothing_to_correct(passage, version) =>
+      "version {version} of {passage} has no translation to correct"
+    :stale_correction(passage, version, current) =>
+      "`corrects` must be {current}, the commit that last translated version {version} of {passage}"
+    :corrected_twice(passage, version) =>
+      "version {version} of {passage} is corrected twice in one transaction"
     :replaced(passage, version, later) =>
       "version {version} of {passage} was replaced by edit {later}"
     :blank_author => "the author can't be blank"

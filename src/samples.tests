@@ -37,6 +37,13 @@ pub fn translating(rows: [(Passage, Version, Filled, Filled)]) -> Transaction {
   }
 }
 
+// Like `translating`, with every pair correcting that commit's.
+pub fn correcting(number: Version, rows: [(Passage, Version, Filled, Filled)]) -> Transaction {
+  var transaction = translating(rows)
+  for edit pair in transaction.translations { pair.corrects = number }
+  transaction
+}
+
 pub fn history_of(transactions: [Transaction]) -> History {
   var history = History()
   for transaction in transactions { history.add(transaction) }

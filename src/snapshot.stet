@@ -1,6 +1,7 @@
 // What readers get: the newest released version of each passage, in both languages.
 import ./history {
-  History, has_text, has_version, is_replaced, is_replaced_by, is_translated, matches_source,
+  History, has_text, has_version, is_current, is_replaced, is_replaced_by, is_translated,
+  matches_source,
 }
 import ./release { is_ready }
 import ./transaction { Passage, Transaction, Translation, Version, page_of }
@@ -10,11 +11,9 @@ pub type Snapshot = Map<Passage, Translation>
 pub fn of(history: History) -> Snapshot {
   spec commits = history.commits
 
-  // Each pair is one that a translator committed, for that very version of that passage.
+  // Each pair is the last that a translator committed, for that very version of that passage.
   claim every passage, pair in result {
-    pair.passage == passage
-      and matches_source(commits, pair)
-      and any commit in commits { commit.translations.has(pair) }
+    pair.passage == passage and matches_source(commits, pair) and is_current(commits, pair)
   }
 
   // No text that was replaced is among them.
@@ -80,7 +79,7 @@ fn pairs_at(history: History, versions: Map<Passage, Version>) -> Snapshot {
     pair.passage == passage
       and versions.get(passage) == pair.version
       and matches_source(history.commits, pair)
-      and any commit in history.commits { commit.translations.has(pair) }
+      and is_current(history.commits, pair)
   }
 
   claim every passage, version in versions {
@@ -89,16 +88,15 @@ fn pairs_at(history: History, versions: Map<Passage, Version>) -> Snapshot {
 
   var pairs = Snapshot()
   for passage, version in versions {
-    if history.translation(passage, version) is some(pair) { pairs[passage] = pair }
+    if history.translation(passage, version) is some(pair) { pairs[passage] = pair.for_readers() }
   }
 
   pairs
 }
 
-// Whether a translator committed this pair, for its passage's newest ready version.
+// Whether this is the current translation of its passage's newest ready version.
 pub spec fn is_public(commits: [Transaction], pair: Translation) -> Bool {
-  is_newest_ready(commits, pair.passage, pair.version)
-    and any commit in commits { commit.translations.has(pair) }
+  is_newest_ready(commits, pair.passage, pair.version) and is_current(commits, pair)
 }
 
 pub spec fn is_newest_ready(commits: [Transaction], passage: Passage, version: Int) -> Bool {

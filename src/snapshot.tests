@@ -1,4 +1,4 @@
-import ./samples { editing, history_of, translating }
+import ./samples { correcting, editing, history_of, translating }
 import ./transaction { Content }
 
 fn shown(history: History) -> List<Text> {
@@ -27,6 +27,30 @@ test "a late translation releases its own version, and isn't paired with the new
     translating([("bags/fee", 1, "Free", "مجانا")]),
   ])
   expect shown(history) == ["bags/fee Free مجانا"]
+}
+
+test "a correction is shown just where the old pair would have been" {
+  var history = history_of([
+    editing([("bags/fee", 0, :en("50"))]),
+    editing([("bags/fee", 1, :en("60"))]),
+    editing([("bags/fee", 2, :en("70")), ("desk/pay", 0, :en("Pay"))]),
+    translating([
+      ("bags/fee", 1, "50", "٥٠٠"),
+      ("bags/fee", 2, "60", "٦٠٠"),
+      ("bags/fee", 3, "70", "٧٠٠"),
+    ]),
+  ])
+
+  // Version 1 is superseded, and version 3 is held.
+  history.add(correcting(4, [("bags/fee", 1, "50", "٥٠"), ("bags/fee", 3, "70", "٧٠")]))
+  expect shown(history) == ["bags/fee 60 ٦٠٠"]
+
+  history.add(correcting(4, [("bags/fee", 2, "60", "٦٠")]))
+  expect of(history).values()
+    == [Translation { passage: "bags/fee", version: 2, en: "60", ar: "٦٠" }]
+
+  history.add(translating([("desk/pay", 3, "Pay", "ادفع")]))
+  expect shown(history) == ["bags/fee 70 ٧٠", "desk/pay Pay ادفع"]
 }
 
 test "pages and passages are in order of name" {

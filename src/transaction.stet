@@ -81,8 +81,17 @@ pub data Change { base: Version? = none, to: Content, replace: Bool = false }
 pub Change is Json { omits_defaults = true }
 
 // One version of a passage in both languages. One text is what the translator read, and the other
-// is what they wrote.
-pub data Translation { passage: Passage, version: Version, en: Filled, ar: Filled }
+// is what they wrote. A correction has the commit whose pair it takes the place of in `corrects`.
+pub data Translation {
+  passage: Passage,
+  version: Version,
+  en: Filled,
+  ar: Filled,
+  corrects: Version? = none,
+}
+
+// Returns the pair as readers get it, with no sign of whether it's a correction.
+pub fn Translation.for_readers(self) -> Translation { Translation { ..self, corrects: none } }
 
 pub fn Translation.was_made_from(self, source: Content) -> Bool {
   match source {

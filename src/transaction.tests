@@ -52,6 +52,14 @@ test "a malformed transaction is refused, with the reason" {
   }
 }
 
+test "corrects is a commit's number, and null is the same as none" {
+  line =
+    `{"author":"a","translations":[{"passage":"p/a","version":1,"en":"x","ar":"y","corrects":N}]}`
+  expect parse(line.replace("N", "2")).translations[0].corrects == 2
+  expect parse(line.replace("N", "null")).translations[0].corrects is none
+  expect complaint(line.replace("N", each(`"2"`, "0", "-1", "2.5", "true"))).contains("corrects")
+}
+
 test "a transaction reads back from one line" (transaction: Transaction) {
   line = json.encode(transaction)
   expect not line.has('\n') and parse(line) == transaction
