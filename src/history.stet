@@ -6,6 +6,9 @@ import ./transaction {
 // Where a translation is: the index of its commit, and its position in that commit.
 data Place { index: Size, position: Size }
 
+// A passage, its version and a pair's `corrects`. No two committed pairs have the same.
+type Turn = (Passage, Version, Version?)
+
 pub type History {
   // Commit n is at index n - 1.
   pub readonly commits: List<Transaction> = [],
@@ -15,6 +18,8 @@ pub type History {
   replacing: Map<Passage, List<Version>> = Map(),
   // Where each version's current translation is.
   translated: Map<(Passage, Version), Place> = Map(),
+  // The commit of each pair that has since been corrected, so that its repeat is still found.
+  corrected: Map<Turn, Version> = Map(),
 }
   // A passage's versions form one line: each was written by someone who read the one before it.
   claim every index, commit in @commits {
@@ -48,7 +53,9 @@ pub type History {
   }
   claim every index, commit in @commits {
     every translation in commit.translations {
-      @translated.get(key_of(translation)) is some(place) and index <= place.index
+      @translated.get(key_of(translation)) is some(place)
+        and index <= place.index
+        and (index == place.index or @corrected.get(turn_of(translation)) == index + 1)
     }
   }
   claim every key, place in @translated {
@@ -200,6 +207,10 @@ fn key_of(translation: Translation) -> (Passage, Version) {
   claim result.0 == translation.passage and result.1 == translation.version
 
   (translation.passage, translation.version)
+}
+
+fn turn_of(translation: Translation) -> Turn {
+  (translation.passage, translation.version, translation.corrects)
 }
 
 pub type Refusal =
@@ -411,12 +422,13 @@ pub fn History.add(edit self, take transaction: Transaction) {
 
   add_versions(edit @versions, transaction.changes, @commits.size + 1)
   add_replacing(edit @replacing, transaction.changes, @commits.size + 1)
+  add_corrected(edit @corrected, transaction.translations, @translated, @commits)
   add_places(edit @translated, transaction.translations, @commits.size)
   @commits.push(transaction)
 }
 
 // Returns the number of the commit that equals this transaction. There's at most one, because
-// committing a transaction makes its bases stale and its versions translated.
+// committing a transaction makes its bases stale, and its pairs' `corrects` too.
 pub fn History.find(self, transaction: Transaction) -> Version? {
   claim if result is some(number) {
     number <= @commits.size and @commits[number - 1] == transaction
@@ -438,8 +450,10 @@ fn History.rival(self, transaction: Transaction) -> Version? {
 
   for passage, change in transaction.changes { return @successor(passage, change.base) }
 
-  place = try @translated.get(key_of(try transaction.translations.first()))
-  place.index + 1
+  first = try transaction.translations.first()
+  place = try @translated.get(key_of(first))
+  current = @commits[place.index].translations[place.position]
+  if current.corrects == first.corrects { place.index + 1 } else { @corrected.get(turn_of(first)) }
 }
 
 // Returns the version of the passage that was written over this base, if there's one yet.
@@ -557,6 +571,20 @@ fn add_replacing(
 
   for passage, change in changes {
     if change.replace { versions.get_or_insert(passage, []).push(version) }
+  }
+}
+
+// Records the pairs that these translations correct, which `places` still has as current.
+fn add_corrected(
+  edit corrected: Map<Turn, Version>,
+  translations: [Translation],
+  places: Map<(Passage, Version), Place>,
+  commits: [Transaction],
+) {
+  for translation in translations {
+    number = translation.corrects else continue
+    place = places[key_of(translation)]
+    corrected[turn_of(commits[place.index].translations[place.position])] = number
   }
 }
 

@@ -129,6 +129,28 @@ test "a transaction that's sent again gets its old number, however much has happ
   expect history.commit(editing([("bags/fee", 1, :en("Nine"))])) fails :stale_base("bags/fee", 4)
 }
 
+test "a repeat gets its old number after its wording is corrected, and has to match in corrects" {
+  sent = [
+    editing([("bags/fee", 0, :en("60"))]),
+    translating([("bags/fee", 1, "60", "٦٠٠")]),
+    correcting(2, [("bags/fee", 1, "60", "٦٠")]),
+    correcting(3, [("bags/fee", 1, "60", "٦٠٠")]),
+    correcting(4, [("bags/fee", 1, "60", "٦٠")]),
+    correcting(5, [("bags/fee", 1, "60", "٦٠")]),
+  ]
+  var history = History()
+  for index, transaction in sent { expect history.commit(transaction) == index + 1 }
+  for index, again in sent {
+    expect history.commit(again) == index + 1
+    expect history.size() == 6 and history.translation("bags/fee", 1)?.ar == "٦٠"
+  }
+
+  other_number = correcting(each(2, 4, 5), [("bags/fee", 1, "60", "٦٠٠")])
+  expect history.commit(other_number) fails :stale_correction("bags/fee", 1, 6)
+  no_number = translating([("bags/fee", 1, "60", "٦٠")])
+  expect history.commit(no_number) fails :already_translated("bags/fee", 1)
+}
+
 test "an edit replaces just the earlier texts that are untranslated and not replaced already" {
   history = history_of([
     replacing([("bags/fee", 0, :en("One")), ("bags/size", 0, :en("Small"))]),
