@@ -442,6 +442,91 @@ test "a fee is corrected before it's translated, and readers never get the wrong
   })
 }
 
+// A store in which Omar has made three slips. Two are public, and the third is in held edit 3.
+const slips: List<Text> = [
+  `3baaa0a0 {"number":1,"transaction":{"author":"mona","changes":{"bags/fee":{"to":{"en":"Fee 60"}},"bags/limit":{"to":{"en":"One bag"}}},"after":{},"translations":[]}}`,
+  `49d77cda {"number":2,"transaction":{"author":"omar","changes":{},"after":{},"translations":[{"passage":"bags/fee","version":1,"en":"Fee 60","ar":"الرسم 600"},{"passage":"bags/limit","version":1,"en":"One bag","ar":"حقيبتان"}]}}`,
+  `013c4b27 {"number":3,"transaction":{"author":"lee","changes":{"bags/fee":{"base":1,"to":{"en":"Fee 70"}},"checkin/drop":{"to":{"ar":"سلّم حقيبتك"}}},"after":{},"translations":[]}}`,
+  `b59e7da9 {"number":4,"transaction":{"author":"omar","changes":{},"after":{},"translations":[{"passage":"checkin/drop","version":3,"en":"Drop yuor bag","ar":"سلّم حقيبتك"}]}}`,
+]
+
+const slips_head = `d0fd6d4a {"commits":4,"bytes":780}`
+
+test "slips are corrected, old snapshots stay as they were, and no repeat undoes a correction"
+    with scenarios {
+  with_files(slips, slips_head, () => {
+    expect commit([
+      `{"author":"omar","translations":[{"passage":"bags/fee","version":1,"en":"Fee 60","ar":"الرسم 60","corrects":2},{"passage":"bags/limit","version":1,"en":"One bag","ar":"حقيبة واحدة","corrects":2}]}`,
+    ]) == prints([`{"commits":[5],"released":[]}`])
+
+    expect run_command("s read") == prints([
+      `{"snapshot":5,"pages":{"bags":[{"passage":"bags/fee","version":1,"en":"Fee 60","ar":"الرسم 60"},{"passage":"bags/limit","version":1,"en":"One bag","ar":"حقيبة واحدة"}]}}`,
+    ])
+
+    expect run_command("s read bags --at 4") == prints([
+      `{"snapshot":4,"pages":{"bags":[{"passage":"bags/fee","version":1,"en":"Fee 60","ar":"الرسم 600"},{"passage":"bags/limit","version":1,"en":"One bag","ar":"حقيبتان"}]}}`,
+    ])
+
+    expect commit([
+      `{"author":"omar","translations":[{"passage":"bags/limit","version":1,"en":"One bag","ar":"حقيبة واحدة فقط","corrects":2}]}`,
+    ])
+      == complains(
+        1,
+        "line 1: `corrects` must be 5, the commit that last translated version 1 of bags/limit",
+      )
+
+    expect commit([
+      `{"author":"omar","translations":[{"passage":"bags/limit","version":1,"en":"Two bags","ar":"حقيبتان","corrects":5}]}`,
+    ]) == complains(1, "line 1: that isn't the text of version 1 of bags/limit")
+
+    expect commit([
+      `{"author":"omar","translations":[{"passage":"checkin/drop","version":3,"en":"Drop your bag","ar":"سلّم حقيبتك","corrects":4},{"passage":"bags/fee","version":3,"en":"Fee 70","ar":"الرسم 70"}]}`,
+      `{"author":"omar","translations":[{"passage":"checkin/drop","version":3,"en":"Drop off your bag","ar":"سلّم حقيبتك","corrects":6}]}`,
+      `{"author":"omar","translations":[{"passage":"bags/fee","version":1,"en":"Fee 60","ar":"الرسم 600"},{"passage":"bags/limit","version":1,"en":"One bag","ar":"حقيبتان"}]}`,
+      `{"author":"omar","translations":[{"passage":"checkin/drop","version":3,"en":"Drop your bag","ar":"سلّم حقيبتك","corrects":4},{"passage":"bags/fee","version":3,"en":"Fee 70","ar":"الرسم 70"}]}`,
+    ]) == prints([`{"commits":[6,7,2,6],"released":[3]}`])
+
+    expect run_command("s read") == prints([
+      `{"snapshot":7,"pages":{"bags":[{"passage":"bags/fee","version":3,"en":"Fee 70","ar":"الرسم 70"},{"passage":"bags/limit","version":1,"en":"One bag","ar":"حقيبة واحدة"}],"checkin":[{"passage":"checkin/drop","version":3,"en":"Drop off your bag","ar":"سلّم حقيبتك"}]}}`,
+    ])
+
+    expect run_command("s log checkin/drop") == prints([
+      `{"number":3,"transaction":{"author":"lee","changes":{"bags/fee":{"base":1,"to":{"en":"Fee 70"}},"checkin/drop":{"to":{"ar":"سلّم حقيبتك"}}},"after":{},"translations":[]}}`,
+      `{"number":4,"transaction":{"author":"omar","changes":{},"after":{},"translations":[{"passage":"checkin/drop","version":3,"en":"Drop yuor bag","ar":"سلّم حقيبتك"}]}}`,
+      `{"number":6,"transaction":{"author":"omar","changes":{},"after":{},"translations":[{"passage":"checkin/drop","version":3,"en":"Drop your bag","ar":"سلّم حقيبتك","corrects":4},{"passage":"bags/fee","version":3,"en":"Fee 70","ar":"الرسم 70"}]}}`,
+      `{"number":7,"transaction":{"author":"omar","changes":{},"after":{},"translations":[{"passage":"checkin/drop","version":3,"en":"Drop off your bag","ar":"سلّم حقيبتك","corrects":6}]}}`,
+    ])
+  })
+}
+
+// The translator's commit, with this JSON as the `corrects` of its last pair.
+fn with_corrects(line: Str, value: Str) -> Text {
+  "{line.trim_suffix("}]}")},\"corrects\":{value}}]}"
+}
+
+test "a bad correction keeps its batch out" with scenarios {
+  correction = with_corrects(translate_fee, "2")
+  with_store([write_fee, translate_fee], () => {
+    for (line, message) in [
+      (with_corrects(translate_pay, "2"), "version 1 of desk/pay has no translation to correct"),
+      (
+        correction.replace("omar", "sara"),
+        "`corrects` must be 3, the commit that last translated version 1 of bags/fee",
+      ),
+      (
+        with_corrects(translate_fee, "3").replace("مجانا", `\u200f`),
+        "version 1 of bags/fee would be blank in one language",
+      ),
+    ] {
+      expect commit([correction, line]) == complains(1, "line 2: {message}")
+    }
+
+    expect commit([correction, with_corrects(translate_fee, each(`"3"`, "0"))]).exit_code == 2
+    expect commit([correction.replace("مجانا", " ")]).exit_code == 2
+    expect run_command("s read") == reading(2, [])
+  })
+}
+
 // A store with three commits, and a head from when it had one.
 const cabin_line = `f7fa185c {"number":3,"transaction":{"author":"mona","changes":{"bags/cabin size":{"to":{"en":"55 cm"}}},"after":{},"translations":[]}}`
 
@@ -634,6 +719,25 @@ test "of a translation and a replacement that race, just one takes the version" 
       ]
       expect run_command("s read") == reading(3, [])
     }
+  })
+}
+
+test "of two corrections that race each other and a repeat of the slip, just one is shown"
+    with scenarios {
+  with_store([write_fee, translate_fee, translate_pay], () => {
+    results = simulate(only: [], () => tasks.map_index(3, index => {
+      if index == 2 { return commit([translate_pay]) }
+      commit([with_corrects(translate_pay, "3").replace("Pay", "Pay {index}")])
+    }))
+
+    winner = results.find(prints([`{"commits":[4],"released":[]}`])) else panic("nobody won")
+    expect results[1 - winner] == complains(
+      1,
+      "line 1: `corrects` must be 4, the commit that last translated version 1 of desk/pay",
+    )
+    expect results[2] == prints([`{"commits":[3],"released":[]}`])
+    expect run_command("s read")
+      == reading(4, [bags_page, desk_page.replace("Pay", "Pay {winner}")])
   })
 }
 

@@ -1,6 +1,6 @@
 import file_details
 import system { FakeDisk }
-import ./samples { editing, translating }
+import ./samples { correcting, editing, translating }
 
 with Fs, Disk, FileInfo, FileControl = FakeDisk.new()
 
@@ -174,6 +174,7 @@ test "a line with a good checksum still has to be the next commit, and keep the 
         line_of(2, written),
         line_of(2, editing([("bags/fee", 0, :en("Ten"))])),
         line_of(2, translating([("bags/fee", 1, "Ten", "عشرة")])),
+        line_of(2, correcting(1, [("bags/fee", 1, "Free\n", "مجانا")])),
         seal(json.encode(Record { number: 2, transaction: translated }).replace("مجانا", " ")),
         seal("not JSON"),
       ),
