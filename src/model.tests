@@ -31,7 +31,8 @@ pub data Write {
   replace: Bool = false,
 }
 
-pub data Pair { slot: Slot, version: Int, en: Text, ar: Text }
+// A `corrects` of 0 stands for none.
+pub data Pair { slot: Slot, version: Int, en: Text, ar: Text, corrects: Int = 0 }
 
 pub data Commit {
   author: Text,
@@ -70,8 +71,10 @@ fn Write.json(self) -> Text {
   "\"{@name()}\":\{{base}\"to\":{@content()}{flag}}"
 }
 
+fn Pair.wording(self) -> Text { "{label(@slot, @version)},\"en\":\"{@en}\",\"ar\":\"{@ar}\"" }
+
 fn Pair.json(self) -> Text {
-  "\{{label(@slot, @version)},\"en\":\"{@en}\",\"ar\":\"{@ar}\"}"
+  object(if @corrects == 0 { [@wording()] } else { [@wording(), "\"corrects\":{@corrects}"] })
 }
 
 pub fn Commit.json(self) -> Text {
@@ -101,7 +104,7 @@ pub fn refuses(message: Str) -> CommandResult {
 }
 
 // Returns every version of every passage, oldest first.
-fn Model.cells(self) -> List<Cell> {
+pub fn Model.cells(self) -> List<Cell> {
   var cells = List<Cell>()
   for index, commit in @commits {
     for write in commit.in_order().writes { cells.push(Cell { version: index + 1, write }) }
@@ -114,10 +117,11 @@ pub fn Model.versions(self, slot: Slot) -> List<Cell> {
   @cells().filter(cell => cell.write.slot == slot)
 }
 
-fn Model.pair(self, slot: Slot, version: Int) -> Pair? {
-  for commit in @commits {
+// Returns the last commit to translate the version, and its pair.
+pub fn Model.pair(self, slot: Slot, version: Int) -> (Int, Pair)? {
+  for index, commit in reverse @commits {
     for pair in commit.pairs {
-      if pair.slot == slot and pair.version == version { return pair }
+      if pair.slot == slot and pair.version == version { return (index + 1, pair) }
     }
   }
 
@@ -213,7 +217,7 @@ fn Model.refusal(self, commit: Commit) -> Text? {
   }
 
   for index, pair in commit.pairs {
-    Pair { slot, version, en, ar } = pair
+    Pair { slot, version, en, ar, corrects } = pair
     versions = @versions(slot)
     cell = versions.first_where(cell => cell.version == version)
       else return "{slot.passage} has no version {version}"
@@ -228,9 +232,18 @@ fn Model.refusal(self, commit: Commit) -> Text? {
     }
 
     is_twice = commit.pairs[..index].any(other => other.slot == slot and other.version == version)
-    if is_twice or @pair(slot, version) is not none {
-      return "version {version} of {slot.passage} is already translated"
+    name = "version {version} of {slot.passage}"
+    if corrects == 0 {
+      if is_twice or @pair(slot, version) is not none { return "{name} is already translated" }
+      continue
     }
+
+    (last, _) = @pair(slot, version) else return "{name} has no translation to correct"
+    if corrects != last {
+      return "`corrects` must be {last}, the commit that last translated {name}"
+    }
+
+    if is_twice { return "{name} is corrected twice in one transaction" }
   }
 
   none
@@ -269,8 +282,8 @@ pub fn Model.read(self, names: [Text]) -> CommandResult {
   for slot in Slot.all {
     cell = @versions(slot).filter(cell => public.has(cell.version)).last() else continue
     if cell.write.kind == :removed { continue }
-    pair = @pair(slot, cell.version) else panic("a public version is translated")
-    pages.get_or_insert(slot.page, []).push(pair.json())
+    (_, pair) = @pair(slot, cell.version) else panic("a public version is translated")
+    pages.get_or_insert(slot.page, []).push(object([pair.wording()]))
   }
 
   for name in names {

@@ -1,19 +1,23 @@
 // Runs the real main beside the model, on generated sessions of good, repeated and spoiled commits.
 import server/scenarios { CommandResult, run_command }
 import ./main
-import ./model { Commit, Kind, Model, Pair, Slot, Stray, Write, refuses }
+import ./model { Cell, Commit, Kind, Model, Pair, Slot, Stray, Write, refuses }
 
 // A u8 picks one of the things that there are at that point, such as a version or a commit.
 type Step =
   | change(first: (Slot, Kind), others: Few<(Slot, Kind)>, after: Few<(Slot, u8)>)
   | remove(u8)
   | replace(first: (Slot, Kind), others: Few<(Slot, Kind, Bool)>, after: Few<(Slot, u8)>)
-  | correct(u8, Kind)
+  | replace_waiting(u8, Kind)
   | translate_replaced(u8)
   | translate(first: u8, others: Few<u8>)
   | translate_all_but(u8?)
+  | correct(first: (u8, Wording), others: Few<(u8, Wording)>)
   | repeat(u8)
   | spoil(Step, Flaw)
+
+// A correction has new wording, or that of the version's first translation.
+type Wording = fresh | original
 
 // Most of these get a transaction refused, but that's for the model to say.
 type Flaw =
@@ -27,6 +31,9 @@ type Flaw =
   | unknown_after(Slot)
   | swapped_languages
   | pair_twice
+  | older_corrects
+  | newer_corrects
+  | no_corrects
   | reversed
 
 type Few<T> = List<T> where it.size <= 2
@@ -50,7 +57,8 @@ fn transaction_for(model: Model, step: Step) -> Commit? {
     :change(first, others, after) =>
       editing(model, ([first] + others).map(((slot, kind)) => (slot, kind, false)), after)
     :replace((slot, kind), others, after) => editing(model, [(slot, kind, true)] + others, after)
-    :correct(choice, kind) => editing(model, [((try pick(waiting, choice)).0, kind, true)], [])
+    :replace_waiting(choice, kind) =>
+      editing(model, [((try pick(waiting, choice)).0, kind, true)], [])
     :translate_replaced(choice) => {
       row = try pick(model.replaced(), choice)
       translating([(row.cell.write.slot, row.cell.version)])
@@ -66,6 +74,17 @@ fn transaction_for(model: Model, step: Step) -> Commit? {
     :translate_all_but(choice) => {
       left_out = if choice is some(number) { pick(waiting, number) } else { none }
       translating(waiting.filter(version => version != left_out))
+    }
+    :correct(first, others) => {
+      // A text that has no translation gets its first, so some of these transactions are mixed.
+      texts = model.cells().filter(cell => cell.write.kind != :removed)
+      cell = try pick(
+        texts.filter(cell => model.pair(cell.write.slot, cell.version) is not none),
+        first.0,
+      )
+      pairs =
+        others.filter_map(((choice, wording)) => next_pair(model, try pick(texts, choice), wording))
+      Commit { author: "sara", pairs: pairs + [next_pair(model, cell, first.1)] }
     }
     :repeat(choice) => pick(model.commits, choice)
     :spoil(inner, flaw) => spoiled(try transaction_for(model, inner), flaw)
@@ -101,6 +120,21 @@ fn translating(versions: [(Slot, Int)]) -> Commit? {
   Commit { author: "omar", pairs }
 }
 
+fn next_pair(model: Model, cell: Cell, wording: Wording) -> Pair {
+  (slot, version) = (cell.write.slot, cell.version)
+  var pair = Pair {
+    slot,
+    version,
+    en: text_for(:en, slot, version),
+    ar: text_for(:ar, slot, version),
+  }
+
+  if model.pair(slot, version) is some((last, _)) { pair.corrects = last }
+  edit translated = if cell.write.kind == :en { pair.ar } else { pair.en }
+  if wording == :fresh { translated.add(" as of {model.commits.size + 1}") }
+  pair
+}
+
 // Flaws go in the last item, so that a check which stops at the first would miss them.
 fn spoiled(take commit: Commit, flaw: Flaw) -> Commit {
   if flaw == :other_author { commit.author.add(" again") }
@@ -131,6 +165,9 @@ fn spoiled(take commit: Commit, flaw: Flaw) -> Commit {
       :older_version => Pair { ..pair, version: max(pair.version - 1, 1) }
       :newer_version => Pair { ..pair, version: pair.version + 1 }
       :swapped_languages => Pair { ..pair, en: pair.ar, ar: pair.en }
+      :older_corrects => Pair { ..pair, corrects: max(pair.corrects - 1, 1) }
+      :newer_corrects => Pair { ..pair, corrects: pair.corrects + 1 }
+      :no_corrects => Pair { ..pair, corrects: 0 }
       else => pair
     })
   }
