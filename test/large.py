@@ -35,6 +35,11 @@ def translate(jobs):
     return {"author": "omar", "translations": [job | {"ar": "ترجمة " + job["en"]} for job in jobs]}
 
 
+def correct(passages, number, text):
+    pair = {"version": 1, "en": "Fee", "ar": text, "corrects": number}
+    return {"author": "sara", "translations": [{"passage": passage} | pair for passage in passages]}
+
+
 def long_chain():
     """Every edit rewrites one passage, so they all wait for the first one's translation."""
     rows("chain", "init")
@@ -104,6 +109,36 @@ def replaced_wide_edit():
     assert rows("withdrawn", "commit", transactions=[last])[0]["released"] == list(range(1, SIZE + 2))
 
 
+def corrected_chain():
+    """One translation is corrected over and over, and then everything is sent again."""
+    rows("corrected", "init")
+    lines = [change("bags/fee", None, "Fee"), translate([{"passage": "bags/fee", "version": 1, "en": "Fee"}])]
+    lines += [correct(["bags/fee"], number, f"الرسم {number + 1}") for number in range(2, SIZE + 2)]
+    numbers = list(range(1, SIZE + 3))
+    assert rows("corrected", "commit", transactions=lines) == [{"commits": numbers, "released": [1]}]
+    assert rows("corrected", "commit", transactions=lines[::-1]) == [{"commits": numbers[::-1], "released": []}]
+    for at in (3, SIZE // 2, SIZE + 2):
+        [pair] = rows("corrected", "read", "--at", str(at))[0]["pages"]["bags"]
+        assert pair == {"passage": "bags/fee", "version": 1, "en": "Fee", "ar": f"الرسم {at}"}
+    assert len(rows("corrected", "log", "bags/fee")) == SIZE + 2
+
+
+def corrected_wide_edit():
+    """Each pair of one transaction is corrected, first all together and then one at a time."""
+    rows("reworded", "init")
+    names = [f"page{n % 1000}/{n}" for n in range(SIZE)]
+    changes = {name: {"to": {"en": "Fee"}} for name in names}
+    rows("reworded", "commit", transactions=[{"author": "mona", "changes": changes}])
+    lines = [translate(rows("reworded", "todo")), correct(names, 2, "رسم")]
+    lines += [correct([name], 3, "الرسم") for name in names]
+    for released in ([1], []):
+        [receipt] = rows("reworded", "commit", transactions=lines)
+        assert receipt == {"commits": list(range(2, SIZE + 4)), "released": released}
+    pages = rows("reworded", "read")[0]["pages"]
+    assert [pair["ar"] for page in pages.values() for pair in page] == ["الرسم"] * SIZE
+    assert rows("reworded", "blockers") == []
+
+
 def older_head():
     """The head of an empty store is restored beside a long history, which all goes to `cut`."""
     rows("restored", "init")
@@ -142,5 +177,7 @@ wide_edit()
 replaced_chain(range(1, SIZE + 1))
 replaced_chain([SIZE])
 replaced_wide_edit()
+corrected_chain()
+corrected_wide_edit()
 older_head()
 racing_editors()
