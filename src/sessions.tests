@@ -13,6 +13,7 @@ type Step =
   | translate(first: u8, others: Few<u8>)
   | translate_all_but(u8?)
   | correct(first: (u8, Wording), others: Few<(u8, Wording)>)
+  | correct_any(text: u8, commit: u8)
   | repeat(u8)
   | spoil(Step, Flaw)
 
@@ -53,6 +54,7 @@ fn text_for(kind: Kind, slot: Slot, version: Int) -> Text {
 // Returns the step's transaction, or none if there's nothing for it to do.
 fn transaction_for(model: Model, step: Step) -> Commit? {
   waiting = model.waiting().map(cell => (cell.write.slot, cell.version))
+  texts = model.cells().filter(cell => cell.write.kind != :removed)
   match step {
     :change(first, others, after) =>
       editing(model, ([first] + others).map(((slot, kind)) => (slot, kind, false)), after)
@@ -77,7 +79,6 @@ fn transaction_for(model: Model, step: Step) -> Commit? {
     }
     :correct(first, others) => {
       // A text that has no translation gets its first, so some of these transactions are mixed.
-      texts = model.cells().filter(cell => cell.write.kind != :removed)
       cell = try pick(
         texts.filter(cell => model.pair(cell.write.slot, cell.version) is not none),
         first.0,
@@ -85,6 +86,14 @@ fn transaction_for(model: Model, step: Step) -> Commit? {
       pairs =
         others.filter_map(((choice, wording)) => next_pair(model, try pick(texts, choice), wording))
       Commit { author: "sara", pairs: pairs + [next_pair(model, cell, first.1)] }
+    }
+    :correct_any(choice, number) => {
+      // This may name any commit, even its own, for a version that may have no translation.
+      pair = next_pair(model, try pick(texts, choice), :fresh)
+      Commit {
+        author: "omar",
+        pairs: [Pair { ..pair, corrects: Int(number) % (model.commits.size + 1) + 1 }],
+      }
     }
     :repeat(choice) => pick(model.commits, choice)
     :spoil(inner, flaw) => spoiled(try transaction_for(model, inner), flaw)
