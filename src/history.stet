@@ -58,11 +58,7 @@ pub type History {
         and (index == place.index or @corrected.get(turn_of(translation)) == index + 1)
     }
   }
-  claim every key, place in @translated {
-    place.index < @commits.size
-      and place.position < @commits[place.index].translations.size
-      and key_of(@commits[place.index].translations[place.position]) == key
-  }
+  claim every key, place in @translated { has_place(@commits, place, key) }
 
   // No method changes or drops a commit.
   claim every method { extends(@commits, old @commits) }
@@ -127,6 +123,13 @@ pub spec fn is_ascending(versions: [Version]) -> Bool {
 
 spec fn versions_of(versions: Map<Passage, List<Version>>, passage: Passage) -> [Version] {
   if versions.get(passage) is some(found) { found } else { [] }
+}
+
+// Whether there's a translation of that version at the place.
+spec fn has_place(commits: [Transaction], place: Place, key: (Passage, Version)) -> Bool {
+  place.index < commits.size
+    and place.position < commits[place.index].translations.size
+    and key_of(commits[place.index].translations[place.position]) == key
 }
 
 // Whether the translation names a version, and has that version's text in that version's language.
@@ -330,7 +333,7 @@ spec fn are_distinct(translations: [Translation]) -> Bool {
 }
 
 // Whether the transaction may come next after these commits.
-spec fn is_allowed(commits: [Transaction], transaction: Transaction) -> Bool {
+pub spec fn is_allowed(commits: [Transaction], transaction: Transaction) -> Bool {
   (every passage, change in transaction.changes { may_change(commits, passage, change) })
     and (every passage, version in transaction.after { has_version(commits, passage, version) })
     and are_distinct(transaction.translations)
@@ -398,6 +401,23 @@ proof fn some_is_first(commits: [Transaction], passage: Passage, version: Versio
   }
 }
 
+// Each pair of a commit becomes its version's one current translation. Every other version keeps
+// the one that it had.
+pub proof fn takes_its_place(commits: [Transaction], next: Transaction, pair: Translation) {
+  claim is_current(commits + [next], pair)
+    == if translates(next, pair.passage, pair.version) {
+      any translation in next.translations { translation.for_readers() == pair }
+    } else {
+      is_current(commits, pair)
+    }
+}
+
+// Whatever has happened since, a transaction that has been committed can't be added again, and so
+// can't bring back a wording that was corrected.
+pub proof fn never_added_twice(history: History, transaction: Transaction) {
+  claim if is_repeat(history.commits, transaction) { not is_allowed(history.commits, transaction) }
+}
+
 fn History.refusal(self, transaction: Transaction) -> Refusal? {
   claim (result is none) == is_allowed(@commits, transaction)
 
@@ -419,6 +439,26 @@ pub fn History.add(edit self, take transaction: Transaction) {
   claim if fails { identical(self, old self) }
 
   if @refusal(transaction) is some(reason) { fail reason }
+
+  // A pair that's been corrected has a different turn from the one that's current.
+  prove every index, commit in @commits {
+    every translation in commit.translations {
+      if @translated.get(key_of(translation)) is some(place) {
+        current = @commits[place.index].translations[place.position]
+        if index == place.index {
+          current == translation
+        } else {
+          current.corrects != translation.corrects
+        }
+      }
+    }
+  }
+
+  prove every translation in transaction.translations {
+    if @translated.get(key_of(translation)) is some(place) {
+      translation.corrects == place.index + 1
+    }
+  }
 
   add_versions(edit @versions, transaction.changes, @commits.size + 1)
   add_replacing(edit @replacing, transaction.changes, @commits.size + 1)
@@ -581,6 +621,21 @@ fn add_corrected(
   places: Map<(Passage, Version), Place>,
   commits: [Transaction],
 ) {
+  proved require are_distinct(translations)
+  proved require every key, place in places { has_place(commits, place, key) }
+  claim every translation in translations {
+    if translation.corrects is some(number) and places.get(key_of(translation)) is some(place) {
+      corrected.get(turn_of(commits[place.index].translations[place.position])) == number
+    }
+  }
+
+  claim every turn: Turn {
+    corrected.get(turn) == (old corrected).get(turn)
+      or (places.get((turn.0, turn.1)) is some(place)
+        and turn == turn_of(commits[place.index].translations[place.position])
+        and any translation in translations { key_of(translation) == (turn.0, turn.1) })
+  }
+
   for translation in translations {
     number = translation.corrects else continue
     place = places[key_of(translation)]

@@ -3,7 +3,8 @@
 part proofs/release
 
 import ./history {
-  History, extends, has_text, has_version, is_ascending, is_replaced, is_replaced_by, is_translated,
+  History, extends, has_text, has_version, is_allowed, is_ascending, is_replaced, is_replaced_by,
+  is_translated,
 }
 import ./transaction { Passage, Transaction, Version }
 
@@ -376,6 +377,39 @@ pub spec fn is_fully_translated(commits: [Transaction], number: Int) -> Bool {
   1 <= number <= commits.size and every passage, change in commits[number - 1].changes {
     change.to is :removed or is_translated(commits, passage, number)
   }
+}
+
+// A correction never changes which edits are released. After a translator's commit, an edit is
+// released exactly when the pairs without `corrects` supply all that it was missing.
+pub proof fn corrections_release_nothing(
+  now: History,
+  later: History,
+  next: Transaction,
+  number: Version,
+) {
+  require is_allowed(now.commits, next) and next.changes.is_empty() and number <= now.size()
+  require identical(later.commits, now.commits + [next])
+  claim is_ready(later.commits, number) == every passage: Passage, version: Version {
+    if rests_on(now.commits, number, version) and lacks_translation(now.commits, passage, version) {
+      any pair in next.translations {
+        pair.corrects is none and pair.passage == passage and pair.version == version
+      }
+    }
+  }
+
+  claim if every pair in next.translations { pair.corrects is not none } {
+    is_ready(later.commits, number) == is_ready(now.commits, number)
+  }
+
+  prove every passage: Passage, version: Version, replacer: Version {
+    is_replaced_by(later.commits, passage, version, replacer)
+      == is_replaced_by(now.commits, passage, version, replacer)
+  } by {
+    history.replaces_just_then(now.commits, next, passage, version, replacer)
+  }
+
+  missing_texts_release(now.commits, later.commits, number)
+  missing_texts_release(now.commits, now.commits, number)
 }
 
 // Whatever else is committed, so long as it replaces nothing, an edit is released exactly when the

@@ -91,7 +91,12 @@ pub data Translation {
 }
 
 // Returns the pair as readers get it, with no sign of whether it's a correction.
-pub fn Translation.for_readers(self) -> Translation { Translation { ..self, corrects: none } }
+pub fn Translation.for_readers(self) -> Translation {
+  claim result.passage == @passage and result.version == @version
+  claim result.en == @en and result.ar == @ar and result.corrects is none
+
+  Translation { ..self, corrects: none }
+}
 
 pub fn Translation.was_made_from(self, source: Content) -> Bool {
   match source {

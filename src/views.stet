@@ -44,6 +44,13 @@ fn reading(history: History, names: [Text]) -> Reading {
     }
   }
 
+  // A correction is shown like any other pair.
+  claim if succeeds {
+    every pair: Translation {
+      if shows(result.pages, pair) { pair.corrects is none }
+    }
+  }
+
   // No text that was replaced is shown.
   claim if succeeds {
     every pair: Translation {
