@@ -293,6 +293,8 @@ fn History.change_refusal(self, passage: Passage, change: Change) -> Refusal? {
 }
 
 fn History.translation_refusal(self, translation: Translation) -> Refusal? {
+  claim (result is none) == may_translate(@commits, translation)
+
   (passage, version) = key_of(translation)
   source = @change(passage, version) else return :no_such_version(passage, version)
   if @replacement(passage, version) is some(later) { return :replaced(passage, version, later) }
@@ -315,6 +317,8 @@ fn History.translations_refusal(self, translations: [Translation]) -> Refusal? {
     invariant every key: (Passage, Version) {
       seen.has(key) == any earlier in translations[..position] { key_of(earlier) == key }
     }
+
+    invariant are_distinct(translations[..position])
 
     if @translation_refusal(translation) is some(reason) { return reason }
     if seen.add(key_of(translation)) { continue }

@@ -404,12 +404,9 @@ pub proof fn corrections_release_nothing(
   prove every passage: Passage, version: Version, replacer: Version {
     is_replaced_by(later.commits, passage, version, replacer)
       == is_replaced_by(now.commits, passage, version, replacer)
-  } by {
-    history.replaces_just_then(now.commits, next, passage, version, replacer)
   }
 
   missing_texts_release(now.commits, later.commits, number)
-  missing_texts_release(now.commits, now.commits, number)
 }
 
 // Whatever else is committed, so long as it replaces nothing, an edit is released exactly when the

@@ -88,6 +88,8 @@ proof fn rests_on_the_same(now: [Transaction], later: [Transaction], number: Ver
   claim rests_on(later, number, other) == (other <= now.size and rests_on(now, number, other))
 
   rests_are_closed(now, number)
+
+  // What the edit rests on now, it rests on later, and the other way around.
   stays_inside(now, member => rests_on(later, number, member), number, other)
   stays_inside(later, member => member <= now.size and rests_on(now, number, member), number, other)
 }
