@@ -68,8 +68,27 @@ There are two limits.
 - Each replacement makes the older edits wait for newer text. Replacing busy passages faster than
   they're translated holds them all.
 
-Upgrade every copy of `tandem` before anyone uses `replace`. An earlier release reports the first
-commit that has it as damaged.
+## Correcting a translation
+Omar translates Lee's "Two bags" as three, and it goes public. He sends the pair again with the right
+Arabic, and with `corrects`, the number of the commit that had the slip. Readers get it at once, with
+no new version and no release. Earlier snapshots stay as they were.
+
+```console
+$ echo '{"author":"omar","translations":[{"passage":"bags/limit","version":3,"en":"Two bags","ar":"ثلاث حقائب"}]}' | tandem site commit
+{"commits":[8],"released":[3]}
+$ echo '{"author":"omar","translations":[{"passage":"bags/limit","version":3,"en":"Two bags","ar":"حقيبتان","corrects":8}]}' | tandem site commit
+{"commits":[9],"released":[]}
+$ tandem site read bags
+{"snapshot":9,"pages":{"bags":[{"passage":"bags/fee","version":6,"en":"Fee 60","ar":"الرسم 60"},{"passage":"bags/limit","version":3,"en":"Two bags","ar":"حقيبتان"}]}}
+$ tandem site read bags --at 8
+{"snapshot":8,"pages":{"bags":[{"passage":"bags/fee","version":6,"en":"Fee 60","ar":"الرسم 60"},{"passage":"bags/limit","version":3,"en":"Two bags","ar":"ثلاث حقائب"}]}}
+```
+
+To find the number, look for the version's last pair in `tandem site log bags/limit`. A further
+correction would have `"corrects":9`.
+
+Upgrade every copy of `tandem` before anyone uses `replace` or `corrects`. A release from before
+either one reports the first commit that has it as damaged.
 
 ## Commands
 | `tandem STORE …` | What it does |
@@ -101,8 +120,12 @@ transaction has an `author`, and either `changes` or `translations`.
   those under `replaced`.
 - `after`, as in `"after":{"bags/limit":3}`, names versions of other passages that an edit relies on.
   An edit *builds on* those edits, and on every earlier edit of a passage that it changes.
-- `translations` lists pairs. Each has to repeat its version's own text exactly, and a version can be
-  translated once. A replaced version needs no translation, and is refused one.
+- `translations` lists pairs, with each version at most once. Each has to repeat its version's own
+  text exactly. A replaced version needs no translation, and is refused one.
+- A pair for a version that's already translated has to have `"corrects":N`, where N is the commit
+  that gave it its current translation, and then takes that one's place. The version may be public,
+  held or superseded. A wrong N is refused with the right one, and a version with no translation
+  can't be corrected. Corrections and first translations can share a transaction.
 
 An edit *waits for* those that it builds on, and those that replaced its texts. It's released when
 neither it nor any edit that it waits for, however indirectly, lacks a translation that's needed. In
@@ -144,22 +167,25 @@ These are proved, for every history that's in memory:
 - The JSON that `read` prints has each passage's newest released version, unless that removes it,
   once and under its own page. It has nothing else, and leaves out only pages that weren't named.
   A name is refused exactly when its page has no public passage.
-- Each pair in it was committed by a translator for that version of that passage, and has that
-  version's own text.
+- Each pair in it is the last that a translator committed for that version of that passage, without
+  its `corrects`, and has that version's own text.
+- A correction takes the place of its own version's pair, and of no other. It never changes the
+  editor's text, or which edits are released, even in a transaction with first translations.
 - If it shows one passage of an edit, or a later version of that passage, then the edit's other
   passages on the pages that were asked for have caught up too, or have been removed.
 
 **Writers**
 - A new transaction is accepted exactly when its bases are the latest, what it removes or names in
-  `after` exists, its translations match versions that have none yet and weren't replaced, the
-  passages that it starts have no hidden character in their names, and it has no invisible text,
-  except on both sides of a pair. Earlier commits never change.
+  `after` exists, its translations match different versions that weren't replaced, each has in
+  `corrects` the last commit to translate its version, or nothing if none has, the passages that it
+  starts have no hidden character in their names, and it has no invisible text, except on both sides
+  of a pair. Earlier commits never change.
 - A change with `replace` replaces exactly the earlier versions of its passage that, just then, have
   text, have no translation and aren't replaced already. Nothing else replaces a version, and no
   commit undoes that.
 - No batch adds a pair that's visible in just one language, or starts a passage with a hidden
   character in its name. Which characters count as visible is only tested.
-- A repeat is always found, gets its old number and adds nothing.
+- A repeat is always found, gets its old number and adds nothing, so it never undoes a correction.
 - A batch is accepted exactly when each line is a repeat, or is accepted after the lines before it.
   It then adds its new lines in order, and nothing else. Otherwise the first refused line is named.
 - Each number in a receipt is that of the transaction on that line. `released` has exactly the edits
@@ -199,13 +225,14 @@ back, that the lock is still held, or what a crash leaves.
 - The whole command is compared with an independent model, on generated sessions of good, repeated
   and spoiled batches. That covers what the proofs leave out: which option goes where, the printed
   JSON, the order of pages, drafts, jobs and replaced texts, a blocker's author, the reason for a
-  refusal, `log`, and that `--at N` gives what was shown just after commit N.
+  refusal and the number that it gives, `log`, and that `--at N` gives what was shown just after
+  commit N, whatever has been corrected since.
 - Saving and loading are tried with simulated kills, power cuts, failing disks, damaged bytes, forged
   lines, a store from the first release, and commands that run at once. So is `cut`, along with the
   line that reports it. One run of faults isn't survived: if a sync of `cut` fails and that write
   can't be undone, a later power cut can lose up to 4 KB of what's added to it next.
 - Malformed input has example tests. A script runs histories of 200,000 commits, 100,000
-  replacements, and real writers that race.
+  replacements, 100,000 corrections, and real writers that race.
 
 **Checked at run time.** Every load checks the checksum and number of each commit that it reads, and
 puts it through the rules for accepting one again, except those against invisible text and hidden
