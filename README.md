@@ -164,27 +164,31 @@ These are proved, for every history that's in memory:
   been replaced, no other edit is released.
 - `read` never shows a replaced version, at any commit before or after it was replaced. Its edit and
   the edit that replaced it are released by the same commit.
-- The JSON that `read` prints has each passage's newest released version, unless that removes it,
-  once and under its own page. It has nothing else, and leaves out only pages that weren't named.
-  A name is refused exactly when its page has no public passage.
-- Each pair in it is the last that a translator committed for that version of that passage, without
-  its `corrects`, and has that version's own text.
+- `read` prints the newest released version of each passage on the pages that were asked for, unless
+  that version removes it. Each is there once, under its own page, and no other passage is. A page's
+  name is refused exactly when the page has no public passage.
+- Each pair that `read` prints has its version's own text, and the last translation that was
+  committed for that version. It has no `corrects`.
+- `read` never shows half of an edit. If one passage is at that edit's version or a later one, so are
+  the edit's other passages on the pages that were asked for, unless they've been removed.
 - A correction takes the place of its own version's pair, and of no other. It never changes the
-  editor's text, or which edits are released, even in a transaction with first translations.
-- If it shows one passage of an edit, or a later version of that passage, then the edit's other
-  passages on the pages that were asked for have caught up too, or have been removed.
+  editor's text, or which edits are released. In a transaction that also has first translations, only
+  those can release an edit.
 
 **Writers**
-- A new transaction is accepted exactly when its bases are the latest, what it removes or names in
-  `after` exists, its translations match different versions that weren't replaced, each has in
-  `corrects` the last commit to translate its version, or nothing if none has, the passages that it
-  starts have no hidden character in their names, and it has no invisible text, except on both sides
-  of a pair. Earlier commits never change.
+- A new transaction is accepted exactly when all of these hold:
+  - Its bases are the latest versions, and what it removes or names in `after` exists.
+  - Each pair repeats the text of a version that wasn't replaced, and no version has two pairs.
+  - Each pair's `corrects` is the last commit that translated its version. A first translation has
+    none.
+  - Its author and its changes' texts are visible, and no pair is visible in just one language.
+  - No passage that it starts has a hidden character in its name.
+- Accepting a transaction never changes an earlier commit.
 - A change with `replace` replaces exactly the earlier versions of its passage that, just then, have
   text, have no translation and aren't replaced already. Nothing else replaces a version, and no
   commit undoes that.
 - No batch adds a pair that's visible in just one language, or starts a passage with a hidden
-  character in its name. Which characters count as visible is only tested.
+  character in its name.
 - A repeat is always found, gets its old number and adds nothing, so it never undoes a correction.
 - A batch is accepted exactly when each line is a repeat, or is accepted after the lines before it.
   It then adds its new lines in order, and nothing else. Otherwise the first refused line is named.
@@ -193,9 +197,9 @@ These are proved, for every history that's in memory:
   replaced, once each.
 
 **What's left to do**
-- `blockers` has every held edit and no other, with exactly the passages that still need translating,
-  the held edits that wrote its bases or that it names in `after`, and the edits that replaced its
-  texts, which are held too. Each has at least one reason.
+- `blockers` has every held edit and no other, each with at least one reason. The reasons are exactly
+  its passages that still need translating, the held edits that wrote its bases or that it names in
+  `after`, and the edits that replaced its texts, which are held too.
 - `blockers EDIT` has exactly the held ones among that edit and all that it waits for, however
   indirectly.
 - `todo` has exactly the texts that those edits still need translated, once each, or those for one
@@ -207,11 +211,10 @@ These are proved, for every history that's in memory:
 These are proved of the calls that reach the files:
 - Only `init` and `commit` write, and they take the folder's exclusive lock before they read the
   head. `init` saves files only after it has found the history empty or missing.
-- No part of a refused batch is written. The history that a commit saves begins with the one that
-  it loaded, and the file is cut back only to the end that the head gave.
-- Before `commit` cuts the history back, it has read the bytes that would go, added just those and
-  their newline to `cut`, and synced it. It never cuts `cut` back, and a refused batch doesn't touch
-  it. That leaves out the file library's undoing of a write that has just failed.
+- No part of a refused batch is written, and such a batch doesn't touch `cut`.
+- `commit` cuts `history` back only to the end that `head` gave when it was read. First it adds just
+  the bytes that would go, and their newline, to `cut`, and syncs it. It never shortens `cut`. The one
+  exception, for both files, is that a write which has just failed is taken back.
 - `commit` syncs the history after its last write or cut, and before it replaces the head, which it
   saves durably. The folder is synced after each head is read.
 - `--at N` loads exactly N commits.
@@ -221,7 +224,12 @@ that return, so they don't rule out a panic. Except for `read`, they end with th
 before those become JSON. They don't say which bytes are written to `history` and `head` or read
 back, that the lock is still held, or what a crash leaves.
 
+Nor do they say that `commit` writes to the same files that it loaded, and it may not. **Stop all
+writers before you restore a store or put another in its place.** A commit that's running just then
+can report success and yet be lost, or leave the new store damaged. REVIEWS.md shows how.
+
 **Only tested**
+- Telling whether a character or a text is visible. The rules for writers take that answer on trust.
 - The whole command is compared with an independent model, on generated sessions of good, repeated
   and spoiled batches. That covers what the proofs leave out: which option goes where, the printed
   JSON, the order of pages, drafts, jobs and replaced texts, a blocker's author, the reason for a
