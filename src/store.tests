@@ -104,6 +104,36 @@ test "a cut that's a link to the history or the head keeps nothing, so nothing i
   expect io.read("s/history") == history and io.read("s/head") == head
 }
 
+// Commits the transaction to s, and calls `meanwhile` between loading the store and writing to it.
+fn add_while<E>(transaction: Transaction, meanwhile: fn() fails E) {
+  var moved: Size = 0
+  update("s", edit moved, (edit history) => {
+    meanwhile()
+    history.add(transaction)
+  })
+}
+
+// Makes a store, staged, whose history is longer than the one that `fill` makes.
+fn stage_longer() -> List<Transaction> {
+  commits = [editing([("bags/fee", 0, :en("Fee ".repeat(100)))])]
+  create("s")
+  add(commits)
+  io.rename("s", "staged")
+  commits
+}
+
+test "a commit stays with the store that it loaded, when another takes that one's name" {
+  staged = stage_longer()
+  fill()
+  add_while(next_commit(), () => {
+    io.rename("s", "old")
+    io.rename("staged", "s")
+  })
+
+  expect load("s").commits == staged
+  expect load("old").commits == first_commits() + [next_commit()]
+}
+
 test "any changed byte or lost end is reported, and nothing is written over it" {
   fill()
   for name in ["history", "head"] {
