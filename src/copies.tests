@@ -1,0 +1,158 @@
+// Runs the real main while its store is copied, or another is put in its place.
+import file_details
+import io
+import sim
+import server/scenarios { CommandResult, main_host, read_file, run_command, write_file }
+import ./main
+
+fn fee(name: Str, text: Str) -> Text {
+  `{"author":"mona","changes":{"bags/NAME":{"to":{"en":"TEXT"}}}}`
+    .replace("NAME", name)
+    .replace("TEXT", text)
+}
+
+fn commit(store: Str, name: Str, text: Str) -> CommandResult {
+  run_command("{store} commit", input: fee(name, text))
+}
+
+fn receipt(number: Int) -> Text { "\{\"commits\":[{number}],\"released\":[]}\n" }
+
+// Makes a store with one commit, and an unfinished write after it.
+fn fill(store: Str, text: Str) {
+  expect run_command("{store} init") == CommandResult {}
+  expect commit(store, "fee", text).exit_code == 0
+  write_file("{store}/history", ((read_file("{store}/history") else "").bytes) + "torn in {store}")
+}
+
+// What `drafts` prints for a store whose commits wrote these passages, which are in order of name.
+fn drafts(passages: [(Str, Str)]) -> CommandResult {
+  var stdout = ""
+  for index, (name, text) in passages {
+    stdout.add(
+      "\{\"passage\":\"bags/{name}\",\"version\":{index + 1},\"content\":\{\"en\":\"{text}\"},\"released\":false}\n"
+    )
+  }
+
+  CommandResult { stdout }
+}
+
+fn files_of(store: Str) -> List<Text?> {
+  ["history", "head", "cut"].map(name => read_file("{store}/{name}"))
+}
+
+// Runs the command, and calls `meanwhile` just before one of its file operations, or else after
+// it. A test runs once for each of those moments.
+fn interrupted(
+  command: concurrent fn() -> CommandResult,
+  meanwhile: concurrent fn(),
+) -> CommandResult {
+  last = 150
+  operation = each(1..=last)
+  (outcome, paused) = sim.pause_at_file_operation(
+    operation,
+    1m,
+    () => command(),
+    _ => {
+      meanwhile()
+      true
+    },
+  )
+
+  if operation == last { expect paused is none }
+  if paused is none { meanwhile() }
+  outcome
+}
+
+// How STORE, which is site, comes to name another store. The first one is then at old.
+type Swap = moved | relinked
+
+// Gives the name site to the store at old.
+fn Swap.begin(self) {
+  main_host().run_function(() => match self {
+    :moved => io.rename("old", "site")
+    :relinked => file_details.make_symlink("old", "site")
+  })
+}
+
+// Gives the name site to the store at staged.
+fn Swap.finish(self) {
+  main_host().run_function(() => match self {
+    :moved => {
+      io.rename("site", "old")
+      io.rename("staged", "site")
+    }
+    :relinked => {
+      file_details.make_symlink("staged", "next")
+      io.rename("next", "site")
+    }
+  })
+}
+
+test "whenever its store is swapped, a commit goes whole into one, and leaves the other alone"
+    with scenarios {
+  set_time_limit(120s)
+  (swap, staged) = (each(Swap.all), each("Fee 6", "Fee 90", "Fee 9000"))
+  scenarios.run(main.main, autostart: false, () => {
+    fill("old", "Fee 60")
+    fill("staged", staged)
+    (old_files, staged_files) = (files_of("old"), files_of("staged"))
+    swap.begin()
+    outcome = interrupted(() => commit("site", "new", "New"), () => swap.finish())
+    expect outcome.exit_code == 0 and outcome.stdout == receipt(2)
+
+    if files_of("old") == old_files {
+      expect run_command("site drafts") == drafts([("fee", staged), ("new", "New")])
+      expect read_file("site/cut") == "torn in staged\n"
+    } else {
+      expect run_command("old drafts") == drafts([("fee", "Fee 60"), ("new", "New")])
+      expect read_file("old/cut") == "torn in old\n" and files_of("site") == staged_files
+    }
+  })
+}
+
+test "whenever a backup is swapped in and committed to, neither commit is lost" with scenarios {
+  set_time_limit(120s)
+  swap = each(Swap.all)
+  scenarios.run(main.main, autostart: false, () => {
+    fill("old", "Fee 60")
+    fill("staged", "Fee 60")
+    swap.begin()
+    outcome = interrupted(
+      () => commit("site", "second", "Second"),
+      () => {
+        swap.finish()
+        expect commit("site", "first", "First").stdout == receipt(2)
+      },
+    )
+
+    shown = (outcome.stdout, run_command("old drafts"), run_command("site drafts"))
+    was = ("fee", "Fee 60")
+    first = ("first", "First")
+    second = ("second", "Second")
+    expect shown == (receipt(2), drafts([was, second]), drafts([was, first]))
+      or shown == (receipt(3), drafts([was]), drafts([was, first, second]))
+  })
+}
+
+test "whenever its store is swapped, a reader gets one of the two" with scenarios {
+  swap = each(Swap.all)
+  scenarios.run(main.main, autostart: false, () => {
+    fill("old", "Fee 60")
+    fill("staged", "Fee 9000")
+    swap.begin()
+    shown = interrupted(() => run_command("site drafts"), () => swap.finish())
+    expect shown == drafts([("fee", "Fee 60")]) or shown == drafts([("fee", "Fee 9000")])
+  })
+}
+
+test "whenever a store takes the place of its folder, init leaves that store alone" with scenarios {
+  swap = each(Swap.all)
+  scenarios.run(main.main, autostart: false, () => {
+    main_host().run_function(() => io.make_folders("old"))
+    fill("staged", "Fee 60")
+    staged_files = files_of("staged")
+    swap.begin()
+    expect interrupted(() => run_command("site init"), () => swap.finish()) == CommandResult {}
+    expect files_of("site") == staged_files
+  })
+}
