@@ -2,7 +2,7 @@
 import file_details
 import io
 import sim
-import server/scenarios { CommandResult, main_host, read_file, run_command, write_file }
+import server/scenarios { CommandResult, main_host, run_command, write_file }
 import ./main
 
 fn fee(name: Str, text: Str) -> Text {
@@ -17,11 +17,18 @@ fn commit(store: Str, name: Str, text: Str) -> CommandResult {
 
 fn receipt(number: Int) -> Text { "\{\"commits\":[{number}],\"released\":[]}\n" }
 
+// Unlike the scenario's own, this follows links, and finds a file by any of its names.
+fn read_file(store: Str, name: Str) -> Text? {
+  main_host().run_function(() => {
+    if io.exists("./{store}/{name}") { io.read_text("./{store}/{name}") } else { none }
+  })
+}
+
 // Makes a store with one commit, and an unfinished write after it.
 fn fill(store: Str, text: Str) {
   expect run_command("{store} init") == CommandResult {}
   expect commit(store, "fee", text).exit_code == 0
-  write_file("{store}/history", ((read_file("{store}/history") else "").bytes) + "torn in {store}")
+  write_file("{store}/history", ((read_file(store, "history") else "").bytes) + "torn in {store}")
 }
 
 // What `drafts` prints for a store whose commits wrote these passages, which are in order of name.
@@ -37,7 +44,7 @@ fn drafts(passages: [(Str, Str)]) -> CommandResult {
 }
 
 fn files_of(store: Str) -> List<Text?> {
-  ["history", "head", "cut"].map(name => read_file("{store}/{name}"))
+  ["history", "head", "cut"].map(name => read_file(store, name))
 }
 
 // Runs the command, and calls `meanwhile` just before one of its file operations, or else after
@@ -102,10 +109,10 @@ test "whenever its store is swapped, a commit goes whole into one, and leaves th
 
     if files_of("old") == old_files {
       expect run_command("site drafts") == drafts([("fee", staged), ("new", "New")])
-      expect read_file("site/cut") == "torn in staged\n"
+      expect read_file("site", "cut") == "torn in staged\n"
     } else {
       expect run_command("old drafts") == drafts([("fee", "Fee 60"), ("new", "New")])
-      expect read_file("old/cut") == "torn in old\n" and files_of("site") == staged_files
+      expect read_file("old", "cut") == "torn in old\n" and files_of("site") == staged_files
     }
   })
 }

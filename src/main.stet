@@ -12,8 +12,14 @@ import ./views
 // saved.
 claim never uses files except [store.create, store.update, store.load]
 claim before store.append(_, _, _) { batch.commit returned _ and batch.commit never failed }
-claim before io.open_appender(_, _, _, _) { batch.commit returned _ and batch.commit never failed }
-claim before io.create_new(_, _) { batch.commit returned _ and batch.commit never failed }
+
+claim before io.Folder.open_appender(_, _, _, _, _, _) {
+  batch.commit returned _ and batch.commit never failed
+}
+
+claim before io.Folder.create_new(_, _, _, _, _) {
+  batch.commit returned _ and batch.commit never failed
+}
 
 // Keeps pages in Arabic and English, and gives readers only what agrees in both.
 data Options { store: cli.File, command: Command }

@@ -9,8 +9,10 @@
 // Each line of `history` and `head` is a checksum, a space and some JSON. Writers take turns.
 // Readers take no lock, since the bytes that a head covers never change.
 import crc
+import file_details
 import io
 import json { Json }
+import system
 import ./history { History, extends }
 import ./transaction { Transaction, Version }
 
@@ -24,93 +26,147 @@ pub type Problem = not_a_store | bad_head | bad_commit(number: Int) | linked_cut
 
 pub data NoSuchCommit { number: Int, last: Size }
 
-fn history_file(folder: Path) -> Path { "{folder}/history" }
+type Part = history | head | cut
 
-fn head_file(folder: Path) -> Path { "{folder}/head" }
+table path_of(store: Path, part: Part) -> Path {
+  _ | :history => "{store}/history"
+  _ | :head    => "{store}/head"
+  _ | :cut     => "{store}/cut"
+}
 
-fn cut_file(folder: Path) -> Path { "{folder}/cut" }
+// An open store. Its files are reached through `folder`, so a command keeps to one store even if
+// `path` comes to name another. `history` and `head` are where those files are in the folder.
+data Store { path: Path, folder: io.Folder, history: Text, head: Text }
 
-// With the slash, a lock is on the folder itself, and makes no file if that's missing.
-fn lock_path(folder: Path) -> Path { "{folder}/" }
+fn Store.new(path: Path, take folder: io.Folder) -> Store {
+  (history, head) = (locate(path, folder, :history), locate(path, folder, :head))
+  Store { path, folder, history, head }
+}
+
+// Returns where one of a store's files is. It may be a link to another place in the folder, and an
+// io.Folder follows no links by itself.
+fn locate(path: Path, folder: io.Folder, part: Part) -> Text {
+  name = part.name
+  if folder.stat(name)?.kind != :link { return name }
+  target = io.real_path(path_of(path, part)) catch io.Error { reason: :missing, .. } {
+    return system.decode_file_name(file_details.link_target_in(folder, name))
+  }
+
+  // That went by the path, so it's only right if the path still leads here.
+  top = io.real_path(path)
+  if not is_same_file(io.stat(path), folder.stat()) { fail folder.error(name, :changed) }
+  target.strip_prefix("{top}/") else fail folder.error(name, :denied)
+}
+
+fn is_same_file(first: io.Stat?, second: io.Stat?) -> Bool {
+  first is some(one) and second is some(other) and one.is_same_file(other)
+}
 
 // Whether this run has taken the lock that keeps out every other writer of the store.
-spec fn has_turn(folder: Path) -> Bool { io.lock(lock_path(folder), shared: false) returned _ }
+spec fn has_turn(store: Store) -> Bool {
+  any io.Folder.lock(folder, _, shared) returned _ {
+    folder.name == store.folder.name and not shared
+  }
+}
+
+spec fn is_at(store: Store, file: io.File, place: Str) -> Bool {
+  if store.folder.name_of(place) returns name { file.name == name }
+}
+
+spec fn is_history(log: io.Appender) -> Bool {
+  any Store.new(_, _) returned store { is_at(store, log.file, store.history) }
+}
 
 // Whether this run has read the log's bytes from `start` on, added just those to `cut`, with a
 // newline if they lack one, and synced them.
-spec fn has_kept(folder: Path, log: io.Appender, start: Size) -> Bool {
+spec fn has_kept(store: Store, log: io.Appender, start: Size) -> Bool {
   any io.File.read_exact(file, at, count) returned some(tail) {
     file.name == log.file.name
       and at == start
       and at + count == log.size
-      and any io.Appender.sync(cut) returned _ {
-        cut.file.name == cut_file(folder).display()
-          and cut.added == tail + if tail.last() == '\n' { [] } else { ['\n'] }
+      and any locate(_, _, part) returned place {
+        part == :cut and any io.Appender.sync(cut) returned _ {
+          is_at(store, cut.file, place)
+            and cut.added == tail + if tail.last() == '\n' { [] } else { ['\n'] }
+        }
       }
   }
 }
 
 // Makes an empty store, unless the folder already has one.
-pub fn create(folder: Path) {
-  claim before io.save(_, _, _) { read_head failed Problem.not_a_store }
+pub fn create(path: Path) {
+  claim before io.Folder.save(_, _, _, _, _) { read_head failed Problem.not_a_store }
 
   // Whatever has become of the head, a history with anything in it is never started afresh.
-  claim before io.save(_, _, _) {
-    last io.stat(history_file(folder)) returned found and (found?.size else 0) <= 0
+  claim before io.Folder.save(_, _, _, _, _) {
+    any Store.new(_, _) returned store {
+      last io.Folder.stat(path: store.history) returned found and (found?.size else 0) <= 0
+    }
   }
 
-  claim before read_head(_) { has_turn(folder) }
+  claim before read_head(store) { has_turn(store) }
 
-  io.make_folders(folder)
-  _lock = io.lock(lock_path(folder))
-  _ = read_head(folder) catch Problem.not_a_store {
-    io.save(history_file(folder), [])
-    return save_head(folder, Head { commits: 0, bytes: 0 })
+  store = Store(path, io.Folder.open_or_create(path))
+  _lock = store.folder.lock()
+  _ = read_head(store) catch Problem.not_a_store {
+    store.folder.save(store.history, [])
+    return save_head(store, Head { commits: 0, bytes: 0 })
   }
 }
 
 // Returns the history as it was just after commit `at`, or all of it.
-pub fn load(folder: Path, at: Size? = none) -> History {
-  claim never uses files except [files.read, io.sync]
+pub fn load(path: Path, at: Size? = none) -> History {
+  claim never uses files except [files.read, io.Folder.sync]
   claim if succeeds {
     last read_head returned head and result.commits.size == (at else head.commits)
   }
 
-  head = read_head(folder)
+  folder = io.Folder.open_to_read(path) catch io.Error { reason: :missing, .. } {
+    fail Problem.not_a_store
+  }
+
+  store = Store(path, folder)
+  head = read_head(store)
   count = at else head.commits
   if count > head.commits { fail NoSuchCommit { number: count, last: head.commits } }
-  replay(folder, head, count)
+  replay(store.folder.open(store.history), head, count)
 }
 
 // Lets `change` add commits to the history, and saves them all, or none if it fails. If it moves
 // bytes to `cut`, it sets `moved` to their number, even if it goes on to fail.
 pub fn update<T: Owned, E>(
-  folder: Path,
+  path: Path,
   edit moved: Size,
   change: fn(edit History) -> T fails E,
 ) -> T {
   // A head never covers bytes that a power cut could lose, and success means that it's saved.
   claim before save_head(_, _) { append returned _ }
-  claim before append(log, _, _) { log.file.name == history_file(folder).display() }
+  claim before append(log, _, _) { is_history(log) }
   claim before io.Appender.add(_, _) { append never returned _ }
   claim if succeeds { save_head returned _ }
 
   // Only what no head covers is ever cut off, and never the new lines or any of `cut`.
   claim before io.Appender.cut_to(log, size) {
-    log.file.name == history_file(folder).display()
+    is_history(log)
       and last read_head returned found
       and size == found.bytes
       and append never called
   }
 
   // Whatever is cut off is already safe in `cut`, and a writer has no other way to lose it.
-  claim before io.Appender.cut_to(log, size) { log.size <= size or has_kept(folder, log, size) }
+  claim before io.Appender.cut_to(log, size) {
+    log.size <= size or any Store.new(_, _) returned store { has_kept(store, log, size) }
+  }
+
+  // Nothing is written by its path, which may have come to name another store.
+  claim io.Folder.open_to_edit.calls.size <= 1
   claim never uses files except [
     files.read,
-    io.lock,
-    io.sync,
-    io.create_new,
-    io.open_appender,
+    io.Folder.open_to_edit,
+    io.Folder.lock,
+    io.Folder.sync,
+    io.Folder.create_new,
+    io.Folder.open_appender,
     io.Appender.add,
     io.Appender.sync,
     io.Appender.cut_to,
@@ -118,7 +174,7 @@ pub fn update<T: Owned, E>(
   ]
 
   // A writer waits for its turn before it looks at the store.
-  claim before read_head(_) { has_turn(folder) }
+  claim before read_head(store) { has_turn(store) }
 
   // What's saved begins with all that was there, and the new head covers all of it.
   claim before append(_, from, now) {
@@ -135,41 +191,44 @@ pub fn update<T: Owned, E>(
       and saved.bytes == size
   }
 
-  _lock = io.lock(lock_path(folder)) catch io.Error { reason: :missing, .. } {
+  folder = io.Folder.open_to_edit(path) catch io.Error { reason: :missing, .. } {
     fail Problem.not_a_store
   }
 
-  head = read_head(folder)
-  var history = replay(folder, head, head.commits)
+  store = Store(path, folder)
+  _lock = store.folder.lock()
+  head = read_head(store)
+  var history = replay(store.folder.open(store.history), head, head.commits)
   outcome = change(edit history)
 
-  var log = io.open_appender(history_file(folder))
+  var log = store.folder.open_appender(store.history)
   excess = log.size - head.bytes
-  if excess > 0 { keep(folder, log, head.bytes) }
+  if excess > 0 { keep(store, log, head.bytes) }
   log.cut_to(head.bytes)
   moved = excess
 
   bytes = append(edit log, head, history)
-  save_head(folder, Head { commits: history.size(), bytes })
+  save_head(store, Head { commits: history.size(), bytes })
   outcome
 }
 
 // Adds the log's bytes from `start` on to the end of `cut`, durably.
-fn keep(folder: Path, log: io.Appender, start: Size) {
-  claim if succeeds { has_kept(folder, log, start) }
+fn keep(store: Store, log: io.Appender, start: Size) {
+  claim if succeeds { has_kept(store, log, start) }
 
   var tail = log.file.read_exact(start, log.size - start) else fail log.file.error(:changed)
   if tail.last() != '\n' { tail.push('\n') }
 
   // A link to one of the store's other files would keep nothing.
-  path = cut_file(folder)
-  if io.is_same_file(path, history_file(folder)) or io.is_same_file(path, head_file(folder)) {
-    fail Problem.linked_cut
+  name = locate(store.path, store.folder, :cut)
+  found = store.folder.stat(name)
+  for other in [store.history, store.head] {
+    if is_same_file(found, store.folder.stat(other)) { fail Problem.linked_cut }
   }
 
   // It gets the history's permissions, so that the same people can read it and add to it.
-  _ = io.create_new(path, replacing: history_file(folder)) catch io.Error { reason: :exists, .. } {}
-  var cut = io.open_appender(path)
+  if found is none { _ = store.folder.create_new(name, replacing: store.history) }
+  var cut = store.folder.open_appender(name)
   cut.add(tail)
   cut.sync()
 }
@@ -193,26 +252,26 @@ fn append(edit log: io.Appender, head: Head, history: History) -> Size {
   log.size
 }
 
-fn save_head(folder: Path, head: Head) {
-  claim if succeeds { io.save(head_file(folder), durable: true) returned _ }
+fn save_head(store: Store, head: Head) {
+  claim if succeeds { io.Folder.save(path: store.head, durable: true) returned _ }
 
-  io.save(head_file(folder), seal(json.encode(head)))
+  store.folder.save(store.head, seal(json.encode(head)))
 }
 
-fn read_head(folder: Path) -> Head {
-  claim if succeeds { io.sync(folder) returned _ }
-  claim before io.sync(_) { io.read(head_file(folder)) returned _ }
+fn read_head(store: Store) -> Head {
+  claim if succeeds { io.Folder.sync(path: "") returned _ }
+  claim before io.Folder.sync(_, _) { io.Folder.read(path: store.head) returned _ }
 
   // A store that has lost its head mustn't be taken for an empty folder. A new store gets its head
   // before its first commit, so looking in this order never takes one for damaged.
-  has_commits = io.stat(history_file(folder)) is some(log) and log.size > 0
-  line = io.read(head_file(folder)) catch io.Error { reason: :missing, .. } {
+  has_commits = store.folder.stat(store.history) is some(log) and log.size > 0
+  line = store.folder.read(store.head) catch io.Error { reason: :missing, .. } {
     fail if has_commits { Problem.bad_head } else { Problem.not_a_store }
   }
 
   // A writer may have been killed before its new head was durable. Nobody may be told of a version
   // that a power cut could still undo, or its number could be given to a different text.
-  io.sync(folder)
+  store.folder.sync()
 
   sealed = line.strip_suffix("\n") else fail Problem.bad_head
   body = unseal(sealed) else fail Problem.bad_head
@@ -220,10 +279,10 @@ fn read_head(folder: Path) -> Head {
 }
 
 // Reads the first `count` commits, and checks that each may follow those before it.
-fn replay(folder: Path, head: Head, count: Size) -> History {
+fn replay(file: io.File, head: Head, count: Size) -> History {
   claim if succeeds { result.commits.size == count }
 
-  var history = History(), log = io.open(history_file(folder)).into_reader(max_bytes: head.bytes)
+  var history = History(), log = file.reader(max_bytes: head.bytes)
   for number in 1..=count {
     damage = Problem.bad_commit(number)
     line = log.read_until('\n') else fail damage

@@ -134,6 +134,22 @@ test "a commit stays with the store that it loaded, when another takes that one'
   expect load("old").commits == first_commits() + [next_commit()]
 }
 
+test "a store's files may be links to other places in its folder" {
+  history = fill_past_head()
+  io.make_folders("s/kept")
+  if each(false, true) { io.save("s/kept/cut", "") }
+  for name in ["history", "head"] { io.rename("s/{name}", "s/kept/{name}") }
+  kept: Path = each("kept", "../s/kept", "/here/s/kept")
+  file_details.make_symlink("{kept}/history", "s/history")
+  file_details.make_symlink("{kept}/head", "s/head")
+  file_details.make_symlink("kept/cut", "s/cut")
+  expect load("s").commits == first_commits() and io.read("s/kept/history") == history
+
+  add([next_commit()])
+  expect load("s").commits == first_commits() + [next_commit()]
+  expect load("s/kept").size() == 3 and io.read_text("s/kept/cut") == "saved work\n"
+}
+
 test "any changed byte or lost end is reported, and nothing is written over it" {
   fill()
   for name in ["history", "head"] {
@@ -187,7 +203,7 @@ fn forge(lines: [Text], commits: Size) {
   io.make_folders("s")
   history = lines.join("")
   io.save("s/history", history)
-  save_head("s", Head { commits, bytes: history.size })
+  io.save("s/head", seal(json.encode(Head { commits, bytes: history.size })))
 }
 
 test "a line with a good checksum still has to be the next commit, and keep the rules" {

@@ -2,6 +2,7 @@
 """Runs every command on large histories of awkward shapes, and races real writers."""
 import json
 import os
+import shutil
 import subprocess
 import time
 from concurrent.futures import ThreadPoolExecutor
@@ -152,6 +153,36 @@ def older_head():
     assert cut.read_bytes() == saved
 
 
+def swapped_stores():
+    """While a commit runs, a store with longer texts takes its store's name, by a move or a link."""
+    for store, text in (("short", "Fee"), ("long", "Fee 60")):
+        rows(store, "init")
+        rows(store, "commit", transactions=[change(f"b/{n}", None, text) for n in range(2 * SIZE)])
+
+    for is_link in (False, True):
+        top = Path(f"swapped-{is_link}")
+        site, old, staged = top / "site", top / "old", top / "staged"
+        shutil.copytree("short", old)
+        shutil.copytree("long", staged)
+        site.symlink_to("old") if is_link else old.rename(site)
+        with ThreadPoolExecutor(1) as pool:
+            running = pool.submit(run, site, "commit", transactions=[change("new/a", None, "N")])
+            time.sleep(0.08)
+            if is_link:
+                (top / "next").symlink_to("staged")
+                (top / "next").rename(site)
+            else:
+                site.rename(old)
+                staged.rename(site)
+
+        # A commit that's slow to start may find no store between the two moves.
+        done = running.result()
+        shown = rows(str(old), "drafts", "new") + rows(str(site), "drafts", "new")
+        versions = [draft["version"] for draft in shown]
+        assert (done.returncode, versions) in ((0, [2 * SIZE + 1]), (3, [])), done.stderr
+        assert not (old / "cut").exists() and not (site / "cut").exists()
+
+
 def racing_editors():
     """A hundred editors, four at a time, each add one to a number, and try again if refused."""
     rows("race", "init")
@@ -180,4 +211,5 @@ replaced_wide_edit()
 corrected_chain()
 corrected_wide_edit()
 older_head()
+swapped_stores()
 racing_editors()
