@@ -134,6 +134,17 @@ test "a commit stays with the store that it loaded, when another takes that one'
   expect load("old").commits == first_commits() + [next_commit()]
 }
 
+test "a commit fails, and changes nothing, if another store's files are moved in under it" {
+  staged = stage_longer()
+  fill()
+  expect add_while(
+    next_commit(),
+    () => for name in ["history", "head"] { io.rename("staged/{name}", "s/{name}") },
+  ) fails
+
+  expect load("s").commits == staged and not io.exists("s/cut")
+}
+
 test "a store's files may be links to other places in its folder" {
   history = fill_past_head()
   io.make_folders("s/kept")
