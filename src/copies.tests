@@ -47,16 +47,18 @@ fn files_of(store: Str) -> List<Text?> {
   ["history", "head", "cut"].map(name => read_file(store, name))
 }
 
-// Runs the command, and calls `meanwhile` just before one of its file operations, or else after
-// it. A test runs once for each of those moments.
-fn interrupted(
+// More than any command here has file operations.
+const last_moment = 150
+
+// Runs the command, and calls `meanwhile` just before that one of its file operations, or else
+// after it.
+fn interrupted_at(
+  moment: Int,
   command: concurrent fn() -> CommandResult,
   meanwhile: concurrent fn(),
 ) -> CommandResult {
-  last = 150
-  operation = each(1..=last)
   (outcome, paused) = sim.pause_at_file_operation(
-    operation,
+    moment,
     1m,
     () => command(),
     _ => {
@@ -65,9 +67,17 @@ fn interrupted(
     },
   )
 
-  if operation == last { expect paused is none }
+  if moment == last_moment { expect paused is none }
   if paused is none { meanwhile() }
   outcome
+}
+
+// A test that calls this runs once for each moment.
+fn interrupted(
+  command: concurrent fn() -> CommandResult,
+  meanwhile: concurrent fn(),
+) -> CommandResult {
+  interrupted_at(each(1..=last_moment), () => command(), () => meanwhile())
 }
 
 // How STORE, which is site, comes to name another store. The first one is then at old.
@@ -161,5 +171,57 @@ test "whenever a store takes the place of its folder, init leaves that store alo
     swap.begin()
     expect interrupted(() => run_command("site init"), () => swap.finish()) == CommandResult {}
     expect files_of("site") == staged_files
+  })
+}
+
+// How a file gets into a store: as by `mv`, or as by `cp`, which writes over the one that's there.
+type Put = moved | written_over
+
+fn Put.apply(self, store: Str, name: Str, text: Str) {
+  main_host().run_function(() => match self {
+    :moved => io.save("./{store}/{name}", text)
+    :written_over => {
+      file = io.open_to_write("./{store}/{name}")
+      file.resize(0)
+      file.add(text)
+    }
+  })
+}
+
+test "whenever files are put into its store, a commit is either there to read or exits with 3"
+    with scenarios {
+  set_time_limit(120s)
+  (put, staged) = (each(Put.all), each("Fee", "Fee 90", "Fee 9000"))
+  names: List<Text> = each(["history"], ["head"], ["history", "head"])
+  scenarios.run(main.main, autostart: false, () => {
+    fill("staged", staged)
+    texts = names.map(name => read_file("staged", name) else panic("the store has it"))
+    var harmed = List<Int>()
+    for moment in 1..=last_moment {
+      site = "site{moment}"
+      fill(site, "Fee 60")
+      outcome = interrupted_at(
+        moment,
+        () => commit(site, "new", "New"),
+        () => {
+          write_file("shown", run_command("{site} drafts").stdout)
+          for index, name in names { put.apply(site, name, texts[index]) }
+        },
+      )
+
+      if outcome.exit_code == 0 {
+        // Files that come after a commit take its place, as in any restore.
+        before = scenarios.read_file("shown") else ""
+        expect before.contains("New") or run_command("{site} drafts").stdout.contains("New")
+      } else {
+        expect outcome.exit_code == 3
+        if names.map(name => read_file(site, name) else "") != texts { harmed.push(moment) }
+      }
+    }
+
+    // Nothing can look in the very instant of a write, and README.md gives that limit. Renaming the
+    // head takes three operations. A file that's written over can also meet the cut's two, or the
+    // append's one.
+    expect harmed.size <= if put == :moved { 3 } else { 6 }
   })
 }
