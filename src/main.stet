@@ -138,6 +138,8 @@ fn main() -> u8 {
         report(:failed, "the store's history is damaged at commit {number}")
       store.Problem(:linked_cut) =>
         report(:failed, "the store's `cut` is a link to its history or head")
+      store.Problem(:changed) =>
+        report(:failed, "something else changed the store's files while this command ran")
       io.Error(reason) => report(:failed, "{reason}")
     }
   }

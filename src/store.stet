@@ -9,6 +9,7 @@
 // Each line of `history` and `head` is a checksum, a space and some JSON. Writers take turns.
 // Readers take no lock, since the bytes that a head covers never change.
 import crc
+import file_changes
 import file_details
 import io
 import json { Json }
@@ -22,7 +23,7 @@ Head is Json { is_saved = true }
 pub data Record { number: Version, transaction: Transaction }
 pub Record is Json { is_saved = true }
 
-pub type Problem = not_a_store | bad_head | bad_commit(number: Int) | linked_cut
+pub type Problem = not_a_store | bad_head | bad_commit(number: Int) | linked_cut | changed
 
 pub data NoSuchCommit { number: Int, last: Size }
 
@@ -34,20 +35,64 @@ table path_of(store: Path, part: Part) -> Path {
   _ | :cut     => "{store}/cut"
 }
 
+// Where one of a store's files is in its folder, and how it stood, or none if it was missing.
+data Place { name: Text, stat: io.Stat? }
+
 // An open store. Its files are reached through `folder`, so a command keeps to one store even if
-// `path` comes to name another. `history` and `head` are where those files are in the folder.
-data Store { path: Path, folder: io.Folder, history: Text, head: Text }
+// `path` comes to name another. `history` and `head` are as this run found them, or last left them.
+data Store { path: Path, folder: io.Folder, history: Place, head: Place }
 
 fn Store.new(path: Path, take folder: io.Folder) -> Store {
   (history, head) = (locate(path, folder, :history), locate(path, folder, :head))
   Store { path, folder, history, head }
 }
 
-// Returns where one of a store's files is. It may be a link to another place in the folder, and an
-// io.Folder follows no links by itself.
-fn locate(path: Path, folder: io.Folder, part: Part) -> Text {
+// Fails if anyone else has replaced or changed either file. The lock only keeps out our own
+// writers, and not a restore.
+fn Store.confirm(self) {
+  if locate(@path, @folder, :history) != @history or locate(@path, @folder, :head) != @head {
+    fail Problem.changed
+  }
+}
+
+// Gives the name a new file with these bytes, atomically and durably, and returns how it stands.
+fn Store.save(self, name: Str, bytes: [u8]) -> io.Stat {
+  claim if succeeds { file_changes.PendingFile.commit returned _ }
+  claim before file_changes.PendingFile.commit_unsynced(_) {
+    system.Disk.sync(whole: true) returned :done and Store.confirm returned _
+  }
+
+  options = file_changes.SaveOptions { mode: 0o666 }
+  file_changes.with_uncommitted_file_in(@folder, name, options, draft => {
+    saved = write_draft(draft.file, bytes) catch reason { fail @folder.error(name, reason) }
+
+    // Nothing slow comes between this look and the rename. Only then is the name synced.
+    @confirm()
+    draft.commit_unsynced()
+    draft.commit()
+    saved
+  })
+}
+
+fn write_draft(file: system.OpenFile, bytes: [u8]) -> io.Stat {
+  file.write_at(0, bytes)
+  if system.Disk.sync(file, whole: true) is :failed(reason) { fail reason }
+  match system.Disk.stat_file(file) {
+    :ok(stat) => stat
+    :failed(reason) => fail reason
+  }
+}
+
+fn locate(path: Path, folder: io.Folder, part: Part) -> Place {
+  found = folder.stat(part.name)
+  if found?.kind != :link { return Place { name: part.name, stat: found } }
+  name = follow(path, folder, part)
+  Place { name, stat: folder.stat(name) }
+}
+
+// Returns where a link leads in the folder, since an io.Folder follows none by itself.
+fn follow(path: Path, folder: io.Folder, part: Part) -> Text {
   name = part.name
-  if folder.stat(name)?.kind != :link { return name }
   target = io.real_path(path_of(path, part)) catch io.Error { reason: :missing, .. } {
     return system.decode_file_name(file_details.link_target_in(folder, name))
   }
@@ -63,14 +108,12 @@ fn is_same_file(first: io.Stat?, second: io.Stat?) -> Bool {
 }
 
 // Whether this run has taken the lock that keeps out every other writer of the store.
-spec fn has_turn(store: Store) -> Bool {
-  any io.Folder.lock(folder, _, shared) returned _ {
-    folder.name == store.folder.name and not shared
-  }
+spec fn has_turn(store: io.Folder) -> Bool {
+  any io.Folder.lock(folder, _, shared) returned _ { folder.name == store.name and not shared }
 }
 
-spec fn is_at(store: Store, file: io.File, place: Str) -> Bool {
-  if store.folder.name_of(place) returns name { file.name == name }
+spec fn is_at(store: Store, file: io.File, place: Place) -> Bool {
+  if store.folder.name_of(place.name) returns name { file.name == name }
 }
 
 spec fn is_history(log: io.Appender) -> Bool {
@@ -95,22 +138,21 @@ spec fn has_kept(store: Store, log: io.Appender, start: Size) -> Bool {
 
 // Makes an empty store, unless the folder already has one.
 pub fn create(path: Path) {
-  claim before io.Folder.save(_, _, _, _, _) { read_head failed Problem.not_a_store }
+  claim before Store.save(_, _, _) { read_head failed Problem.not_a_store }
 
   // Whatever has become of the head, a history with anything in it is never started afresh.
-  claim before io.Folder.save(_, _, _, _, _) {
-    any Store.new(_, _) returned store {
-      last io.Folder.stat(path: store.history) returned found and (found?.size else 0) <= 0
-    }
+  claim before Store.save(_, _, _) {
+    any Store.new(_, _) returned found { (found.history.stat?.size else 0) <= 0 }
   }
 
-  claim before read_head(store) { has_turn(store) }
+  claim before Store.new(_, folder) { has_turn(folder) }
 
-  store = Store(path, io.Folder.open_or_create(path))
-  _lock = store.folder.lock()
+  folder = io.Folder.open_or_create(path)
+  _lock = folder.lock()
+  var store = Store(path, folder)
   _ = read_head(store) catch Problem.not_a_store {
-    store.folder.save(store.history, [])
-    return save_head(store, Head { commits: 0, bytes: 0 })
+    store.history.stat = store.save(store.history.name, [])
+    return save_head(edit store, Head { commits: 0, bytes: 0 })
   }
 }
 
@@ -129,7 +171,7 @@ pub fn load(path: Path, at: Size? = none) -> History {
   head = read_head(store)
   count = at else head.commits
   if count > head.commits { fail NoSuchCommit { number: count, last: head.commits } }
-  replay(store.folder.open(store.history), head, count)
+  replay(store.folder.open(store.history.name), head, count)
 }
 
 // Lets `change` add commits to the history, and saves them all, or none if it fails. If it moves
@@ -174,7 +216,7 @@ pub fn update<T: Owned, E>(
   ]
 
   // A writer waits for its turn before it looks at the store.
-  claim before read_head(store) { has_turn(store) }
+  claim before Store.new(_, folder) { has_turn(folder) }
 
   // What's saved begins with all that was there, and the new head covers all of it.
   claim before append(_, from, now) {
@@ -195,21 +237,36 @@ pub fn update<T: Owned, E>(
     fail Problem.not_a_store
   }
 
-  store = Store(path, folder)
-  _lock = store.folder.lock()
+  _lock = folder.lock()
+  var store = Store(path, folder)
   head = read_head(store)
-  var history = replay(store.folder.open(store.history), head, head.commits)
+  loaded = store.folder.open(store.history.name)
+  var history = replay(loaded, head, head.commits)
+  ending = last_block(loaded, head)
   outcome = change(edit history)
 
-  var log = store.folder.open_appender(store.history)
+  store.confirm()
+  var log = store.folder.open_appender(store.history.name)
   excess = log.size - head.bytes
   if excess > 0 { keep(store, log, head.bytes) }
+  store.confirm()
   log.cut_to(head.bytes)
   moved = excess
 
   bytes = append(edit log, head, history)
-  save_head(store, Head { commits: history.size(), bytes })
+
+  // Our own writes would hide one that came just before them, but for its size or its bytes.
+  written = log.file.stat()
+  if written.size != bytes or last_block(log.file, head) != ending { fail Problem.changed }
+  store.history.stat = written
+  save_head(edit store, Head { commits: history.size(), bytes })
   outcome
+}
+
+// Returns the last 4 KB that the head covers, or all of it if that's less.
+fn last_block(file: io.File, head: Head) -> List<u8> {
+  size = min(head.bytes, 4096)
+  file.read_exact(head.bytes - size, size) else fail Problem.changed
 }
 
 // Adds the log's bytes from `start` on to the end of `cut`, durably.
@@ -220,15 +277,17 @@ fn keep(store: Store, log: io.Appender, start: Size) {
   if tail.last() != '\n' { tail.push('\n') }
 
   // A link to one of the store's other files would keep nothing.
-  name = locate(store.path, store.folder, :cut)
-  found = store.folder.stat(name)
-  for other in [store.history, store.head] {
-    if is_same_file(found, store.folder.stat(other)) { fail Problem.linked_cut }
+  place = locate(store.path, store.folder, :cut)
+  if is_same_file(place.stat, store.history.stat) or is_same_file(place.stat, store.head.stat) {
+    fail Problem.linked_cut
   }
 
   // It gets the history's permissions, so that the same people can read it and add to it.
-  if found is none { _ = store.folder.create_new(name, replacing: store.history) }
-  var cut = store.folder.open_appender(name)
+  if place.stat is none {
+    _ = store.folder.create_new(place.name, replacing: store.history.name)
+  }
+
+  var cut = store.folder.open_appender(place.name)
   cut.add(tail)
   cut.sync()
 }
@@ -252,20 +311,23 @@ fn append(edit log: io.Appender, head: Head, history: History) -> Size {
   log.size
 }
 
-fn save_head(store: Store, head: Head) {
-  claim if succeeds { io.Folder.save(path: store.head, durable: true) returned _ }
+fn save_head(edit store: Store, head: Head) {
+  claim if succeeds { Store.save(name: store.head.name) returned _ }
 
-  store.folder.save(store.head, seal(json.encode(head)))
+  store.head.stat = store.save(store.head.name, seal(json.encode(head)))
+
+  // A file that was put in during the rename may have undone this.
+  store.confirm()
 }
 
 fn read_head(store: Store) -> Head {
   claim if succeeds { io.Folder.sync(path: "") returned _ }
-  claim before io.Folder.sync(_, _) { io.Folder.read(path: store.head) returned _ }
+  claim before io.Folder.sync(_, _) { io.Folder.read(path: store.head.name) returned _ }
 
   // A store that has lost its head mustn't be taken for an empty folder. A new store gets its head
-  // before its first commit, so looking in this order never takes one for damaged.
-  has_commits = store.folder.stat(store.history) is some(log) and log.size > 0
-  line = store.folder.read(store.head) catch io.Error { reason: :missing, .. } {
+  // before its first commit, so looking at the history first never takes one for damaged.
+  has_commits = store.history.stat is some(log) and log.size > 0
+  line = store.folder.read(store.head.name) catch io.Error { reason: :missing, .. } {
     fail if has_commits { Problem.bad_head } else { Problem.not_a_store }
   }
 
