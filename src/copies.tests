@@ -225,3 +225,25 @@ test "whenever files are put into its store, a commit is either there to read or
     expect harmed.size <= if put == :moved { 3 } else { 6 }
   })
 }
+
+// Copies a store as `cp -al` does, so that the two have the same files.
+fn link_copy(from: Str, to: Str) {
+  main_host().run_function(() => {
+    io.make_folders("./{to}")
+    for name in io.list_names("./{from}") {
+      file_details.make_hard_link("./{from}/{name}", "./{to}/{name}")
+    }
+  })
+}
+
+test "a store and its hard-linked copy each get their own first commit" with scenarios {
+  text = each("Fee 90", "Fee 900", "Fee 9000")
+  scenarios.run(main.main, autostart: false, () => {
+    expect run_command("site init") == CommandResult {}
+    link_copy("site", "trial")
+    outcomes = [commit("site", "fee", "Fee 60"), commit("trial", "fee", text)]
+    expect run_command("site drafts") == drafts([("fee", "Fee 60")])
+    expect run_command("trial drafts") == drafts([("fee", text)])
+    expect outcomes.all(outcome => outcome == CommandResult { stdout: receipt(1) })
+  })
+}
