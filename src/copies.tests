@@ -2,7 +2,7 @@
 import file_details
 import io
 import sim
-import server/scenarios { CommandResult, main_host, run_command, write_file }
+import server/scenarios { CommandResult, main_host, power_loss, run_command, write_file }
 import ./main
 
 fn fee(name: Str, text: Str) -> Text {
@@ -28,7 +28,11 @@ fn read_file(store: Str, name: Str) -> Text? {
 fn fill(store: Str, text: Str) {
   expect run_command("{store} init") == CommandResult {}
   expect commit(store, "fee", text).exit_code == 0
-  write_file("{store}/history", ((read_file(store, "history") else "").bytes) + "torn in {store}")
+  tear(store)
+}
+
+fn tear(store: Str) {
+  main_host().run_function(() => io.open_to_write("./{store}/history").add("torn in {store}"))
 }
 
 // What `drafts` prints for a store whose commits wrote these passages, which are in order of name.
@@ -245,5 +249,146 @@ test "a store and its hard-linked copy each get their own first commit" with sce
     expect run_command("site drafts") == drafts([("fee", "Fee 60")])
     expect run_command("trial drafts") == drafts([("fee", text)])
     expect outcomes.all(outcome => outcome == CommandResult { stdout: receipt(1) })
+  })
+}
+
+// A u8 picks one of the stores that there are at that point. `tear` and `rewind` leave bytes past
+// its head, by an unfinished write or by restoring the head that it had before its last commit.
+type Step = link(u8) | commit(u8, length: u8) | tear(u8) | rewind(u8)
+type Steps = List<Step> where it.size <= 16
+
+// A store's passages, and each head that it had before its present one.
+data Expected { passages: List<(Text, Text)> = [], heads: List<Text> = [] }
+
+test "however stores are copied, each reads its own commits, and they change no other's files" (
+  steps: Steps,
+) with scenarios {
+  scenarios.run(main.main, autostart: false, () => {
+    expect run_command("s0 init") == CommandResult {}
+    var stores: List<Expected> = [Expected {}]
+    for index, step in steps {
+      (:link(choice) | :commit(choice, _) | :tear(choice) | :rewind(choice)) = step
+      chosen = Int(choice) % stores.size
+      store = "s{chosen}"
+      match step {
+        :link(_) => {
+          link_copy(store, "s{stores.size}")
+          stores.push(stores[chosen])
+        }
+        :commit(_, length) => {
+          (name, text) = (index.zero_pad(2), "{store}{"!".repeat(Int(length % 3))}")
+          others = List.filled_by(stores.size, number => number).filter(other => other != chosen)
+          before = others.map(other => files_of("s{other}"))
+          stores[chosen].heads.push(read_file(store, "head") else panic("the store has a head"))
+          stores[chosen].passages.push((name, text))
+          expect commit(store, name, text).stdout == receipt(stores[chosen].passages.size)
+          expect others.map(other => files_of("s{other}")) == before
+        }
+        :tear(_) => tear(store)
+        :rewind(_) => if stores[chosen].heads.pop() is some(head) {
+          Put.moved.apply(store, "head", head)
+          _ = stores[chosen].passages.pop()
+        }
+      }
+
+      for number, expected in stores {
+        passages = expected.passages.map(((name, text)) => (name[..], text[..]))
+        expect run_command("s{number} drafts") == drafts(passages)
+      }
+    }
+  })
+}
+
+// Makes site, with two commits and a `cut`, and a hard-linked copy, trial, whose head has only the
+// first. An earlier release left them so, if the copy was made between those commits.
+fn fill_linked() {
+  fill("site", "Fee 60")
+  head = read_file("site", "head") else panic("the store has a head")
+  expect commit("site", "limit", "One bag").exit_code == 0
+  link_copy("site", "trial")
+  Put.moved.apply("trial", "head", head)
+}
+
+fn commit_to_site() -> CommandResult { commit("site", "size", "55 cm") }
+
+// Its line is as long as the one for site's second commit, whose place it takes.
+fn commit_to_trial() -> CommandResult { commit("trial", "limit", "Ten bag") }
+
+fn site_drafts(count: Size) -> CommandResult {
+  drafts([("fee", "Fee 60"), ("limit", "One bag"), ("size", "55 cm")][..count])
+}
+
+fn trial_drafts(count: Size) -> CommandResult {
+  drafts([("fee", "Fee 60"), ("limit", "Ten bag")][..count])
+}
+
+test "hard-linked stores take commits at once" with scenarios {
+  scenarios.run(main.main, autostart: false, () => {
+    fill_linked()
+    if each(false, true) {
+      outcome = interrupted(commit_to_site, () => { expect commit_to_trial().stdout == receipt(2) })
+      expect outcome == CommandResult { stdout: receipt(3) }
+    } else {
+      outcome = interrupted(commit_to_trial, () => { expect commit_to_site().stdout == receipt(3) })
+      expect outcome.stdout == receipt(2)
+    }
+
+    expect run_command("site drafts") == site_drafts(3)
+    expect run_command("trial drafts") == trial_drafts(2)
+    expect read_file("site", "cut") == "torn in site\n"
+  })
+}
+
+test "a reader gets its own store, even if the copy takes over the file that it's reading"
+    with scenarios {
+  scenarios.run(main.main, autostart: false, () => {
+    fill_linked()
+    shown = interrupted(
+      () => run_command("site drafts"),
+      () => {
+        expect commit_to_site().exit_code == 0 and commit_to_trial().exit_code == 0
+      },
+    )
+
+    expect shown == site_drafts(2) or shown == site_drafts(3)
+  })
+}
+
+test "a copy that's linked at any moment of a commit goes its own way" with scenarios {
+  scenarios.run(main.main, autostart: false, () => {
+    fill("site", "Fee 60")
+    outcome = interrupted(
+      () => commit("site", "limit", "One bag"),
+      () => {
+        link_copy("site", "trial")
+        expect commit("trial", "pets", "None").exit_code == 0
+      },
+    )
+
+    expect outcome.stdout == receipt(2) and run_command("site drafts") == site_drafts(2)
+    shown = run_command("trial drafts")
+    expect shown == drafts([("fee", "Fee 60"), ("pets", "None")])
+      or shown == drafts([("fee", "Fee 60"), ("limit", "One bag"), ("pets", "None")])
+  })
+}
+
+test "whatever fails in a commit to a copy, it's saved whole or not at all, and the original stays"
+    with scenarios {
+  scenarios.run(main.main, autostart: false, () => {
+    fill_linked()
+    original = files_of("site")
+    outcome = simulate(commit_to_trial)
+    if each(false, true) {
+      expect commit_to_site().exit_code == 0
+    } else {
+      expect files_of("site") == original
+    }
+
+    power_loss()
+
+    shown = run_command("trial drafts")
+    expect shown == trial_drafts(2) or (shown == trial_drafts(1) and outcome.exit_code != 0)
+    expect commit_to_trial().stdout == receipt(2) and commit_to_site().stdout == receipt(3)
+    expect run_command("site drafts") == site_drafts(3)
   })
 }
