@@ -223,10 +223,9 @@ test "whenever files are put into its store, a commit is either there to read or
       }
     }
 
-    // Nothing can look in the very instant of a write, and README.md gives that limit. Renaming the
-    // head takes three operations. A file that's written over can also meet the cut's two, or the
-    // append's one.
-    expect harmed.size <= if put == :moved { 3 } else { 6 }
+    // Nothing can look in the very instant of a write, and README.md gives that limit. Each of the
+    // two renames takes three operations, and a file that's written over can also meet the append.
+    expect harmed.size <= if put == :moved { 6 } else { 7 }
   })
 }
 
@@ -339,8 +338,7 @@ test "hard-linked stores take commits at once" with scenarios {
   })
 }
 
-test "a reader gets its own store, even if the copy takes over the file that it's reading"
-    with scenarios {
+test "a reader gets its own store, whenever it and its copy take commits" with scenarios {
   scenarios.run(main.main, autostart: false, () => {
     fill_linked()
     shown = interrupted(
@@ -390,5 +388,19 @@ test "whatever fails in a commit to a copy, it's saved whole or not at all, and 
     expect shown == trial_drafts(2) or (shown == trial_drafts(1) and outcome.exit_code != 0)
     expect commit_to_trial().stdout == receipt(2) and commit_to_site().stdout == receipt(3)
     expect run_command("site drafts") == site_drafts(3)
+  })
+}
+
+test "whatever fails in a commit to the original, a commit to its copy doesn't change what it reads"
+    with scenarios {
+  scenarios.run(main.main, autostart: false, () => {
+    fill_linked()
+    outcome = simulate(commit_to_site)
+    expect commit_to_trial().stdout == receipt(2)
+    power_loss()
+
+    shown = run_command("site drafts")
+    expect shown == site_drafts(3) or (shown == site_drafts(2) and outcome.exit_code != 0)
+    expect run_command("trial drafts") == trial_drafts(2)
   })
 }

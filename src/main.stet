@@ -11,6 +11,11 @@ import ./views
 // Whatever commands are added, the store has no other way in, and no part of a refused batch is
 // saved.
 claim never uses files except [store.create, store.update, store.load]
+
+claim before store.Store.save(_, _, _) {
+  store.update never called or (batch.commit returned _ and batch.commit never failed)
+}
+
 claim before store.append(_, _, _) { batch.commit returned _ and batch.commit never failed }
 
 claim before io.Folder.open_appender(_, _, _, _, _, _) {

@@ -7,7 +7,7 @@
 // - `cut` gets whatever a writer finds past that point. It's for the owner, and is never read.
 //
 // Each line of `history` and `head` is a checksum, a space and some JSON. Writers take turns.
-// Readers take no lock, since the bytes that a head covers never change.
+// Readers take no lock, since a file's bytes never change: it's added to, or else replaced.
 import crc
 import file_changes
 import file_details
@@ -74,6 +74,22 @@ fn Store.save(self, name: Str, bytes: [u8]) -> io.Stat {
   })
 }
 
+// If the file has other names, as after `cp -al`, this gives its name here to a copy, so that no
+// other store sees what's then written. Returns how the file stands.
+fn Store.unshare(self, place: Place) -> io.Stat? {
+  claim if succeeds {
+    last file_details.metadata_in(path: place.name) returned found
+      and ((found?.links else 0) <= 1 or Store.save(name: place.name) returned _)
+  }
+
+  claim before Store.save(_, name, bytes) {
+    name == place.name and last io.Folder.read(path: name) returned read and bytes == read
+  }
+
+  links = file_details.metadata_in(@folder, place.name)?.links else 0
+  if links > 1 { @save(place.name, @folder.read(place.name)) } else { place.stat }
+}
+
 fn write_draft(file: system.OpenFile, bytes: [u8]) -> io.Stat {
   file.write_at(0, bytes)
   if system.Disk.sync(file, whole: true) is :failed(reason) { fail reason }
@@ -116,17 +132,17 @@ spec fn is_at(store: Store, file: io.File, place: Place) -> Bool {
   if store.folder.name_of(place.name) returns name { file.name == name }
 }
 
-spec fn is_history(log: io.Appender) -> Bool {
-  any Store.new(_, _) returned store { is_at(store, log.file, store.history) }
+spec fn is_history(log: io.File) -> Bool {
+  any Store.new(_, _) returned store { is_at(store, log, store.history) }
 }
 
-// Whether this run has read the log's bytes from `start` on, added just those to `cut`, with a
-// newline if they lack one, and synced them.
-spec fn has_kept(store: Store, log: io.Appender, start: Size) -> Bool {
+// Whether this run has read the log's bytes from `start` to `end`, added just those to `cut`, with
+// a newline if they lack one, and synced them.
+spec fn has_kept(store: Store, log: io.File, start: Size, end: Size) -> Bool {
   any io.File.read_exact(file, at, count) returned some(tail) {
-    file.name == log.file.name
+    file.name == log.name
       and at == start
-      and at + count == log.size
+      and at + count == end
       and any locate(_, _, part) returned place {
         part == :cut and any io.Appender.sync(cut) returned _ {
           is_at(store, cut.file, place)
@@ -183,12 +199,12 @@ pub fn update<T: Owned, E>(
 ) -> T {
   // A head never covers bytes that a power cut could lose, and success means that it's saved.
   claim before save_head(_, _) { append returned _ }
-  claim before append(log, _, _) { is_history(log) }
+  claim before append(log, _, _) { is_history(log.file) }
   claim before io.Appender.add(_, _) { append never returned _ }
   claim if succeeds { save_head returned _ }
 
   // Only what no head covers is ever cut off, and never the new lines or any of `cut`.
-  claim before io.Appender.cut_to(log, size) {
+  claim before cut_back(_, log, size) {
     is_history(log)
       and last read_head returned found
       and size == found.bytes
@@ -196,8 +212,10 @@ pub fn update<T: Owned, E>(
   }
 
   // Whatever is cut off is already safe in `cut`, and a writer has no other way to lose it.
-  claim before io.Appender.cut_to(log, size) {
-    log.size <= size or any Store.new(_, _) returned store { has_kept(store, log, size) }
+  claim before cut_back(store, log, size) {
+    any io.File.size(file) returned end {
+      file.name == log.name and has_kept(store, log, size, end)
+    }
   }
 
   // Nothing is written by its path, which may have come to name another store.
@@ -211,9 +229,15 @@ pub fn update<T: Owned, E>(
     io.Folder.open_appender,
     io.Appender.add,
     io.Appender.sync,
-    io.Appender.cut_to,
+    Store.unshare,
+    cut_back,
     save_head,
   ]
+
+  // No file is written in place until it's this store's alone.
+  claim before io.Folder.open_appender(_, name, _, _, _, _) {
+    any Store.unshare(_, place) returned _ { place.name == name }
+  }
 
   // A writer waits for its turn before it looks at the store.
   claim before Store.new(_, folder) { has_turn(folder) }
@@ -242,38 +266,48 @@ pub fn update<T: Owned, E>(
   head = read_head(store)
   loaded = store.folder.open(store.history.name)
   var history = replay(loaded, head, head.commits)
-  ending = last_block(loaded, head)
   outcome = change(edit history)
 
+  size = loaded.size()
   store.confirm()
-  var log = store.folder.open_appender(store.history.name)
-  excess = log.size - head.bytes
-  if excess > 0 { keep(store, log, head.bytes) }
-  store.confirm()
-  log.cut_to(head.bytes)
-  moved = excess
+  if size > head.bytes {
+    keep(store, loaded, head.bytes, size)
+    moved = size - head.bytes
+    store.history.stat = cut_back(store, loaded, head.bytes)
+  }
 
+  store.history.stat = store.unshare(store.history)
+  var log = store.folder.open_appender(store.history.name)
+  store.confirm()
+  if log.size != head.bytes { fail Problem.changed }
   bytes = append(edit log, head, history)
 
-  // Our own writes would hide one that came just before them, but for its size or its bytes.
+  // Our own write would hide one that came just before it, but for the size.
   written = log.file.stat()
-  if written.size != bytes or last_block(log.file, head) != ending { fail Problem.changed }
+  if written.size != bytes { fail Problem.changed }
   store.history.stat = written
   save_head(edit store, Head { commits: history.size(), bytes })
   outcome
 }
 
-// Returns the last 4 KB that the head covers, or all of it if that's less.
-fn last_block(file: io.File, head: Head) -> List<u8> {
-  size = min(head.bytes, 4096)
-  file.read_exact(head.bytes - size, size) else fail Problem.changed
+// Replaces the history with a copy of the log's first bytes, and returns how that stands. The log
+// itself is never cut. Even if it has no other name now, a store that it was shared with may still
+// have a reader in it, or get it back in a power cut.
+fn cut_back(store: Store, log: io.File, size: Size) -> io.Stat {
+  claim before Store.save(_, name, bytes) {
+    name == store.history.name
+      and last io.File.read_exact(at: 0, size: size) returned some(read)
+      and bytes == read
+  }
+
+  store.save(store.history.name, log.read_exact(0, size) else fail Problem.changed)
 }
 
-// Adds the log's bytes from `start` on to the end of `cut`, durably.
-fn keep(store: Store, log: io.Appender, start: Size) {
-  claim if succeeds { has_kept(store, log, start) }
+// Adds the log's bytes from `start` to `end` to the end of `cut`, durably.
+fn keep(store: Store, log: io.File, start: Size, end: Size) {
+  claim if succeeds { has_kept(store, log, start, end) }
 
-  var tail = log.file.read_exact(start, log.size - start) else fail log.file.error(:changed)
+  var tail = log.read_exact(start, end - start) else fail log.error(:changed)
   if tail.last() != '\n' { tail.push('\n') }
 
   // A link to one of the store's other files would keep nothing.
@@ -287,6 +321,7 @@ fn keep(store: Store, log: io.Appender, start: Size) {
     _ = store.folder.create_new(place.name, replacing: store.history.name)
   }
 
+  _ = store.unshare(place)
   var cut = store.folder.open_appender(place.name)
   cut.add(tail)
   cut.sync()

@@ -183,6 +183,21 @@ def swapped_stores():
         assert not (old / "cut").exists() and not (site / "cut").exists()
 
 
+def linked_copies():
+    """Four stores share one long history by hard links, and all take commits at once."""
+    stores = [f"linked-{n}" for n in range(4)]
+    rows(stores[0], "init")
+    rows(stores[0], "commit", transactions=[change(f"b/{n}", None, "Fee") for n in range(2 * SIZE)])
+    for store in stores[1:]:
+        shutil.copytree(stores[0], store, copy_function=os.link)
+
+    with ThreadPoolExecutor(4) as pool:
+        list(pool.map(lambda store: rows(store, "commit", transactions=[change("new/a", None, store)]), stores))
+    for store in stores:
+        assert [draft["content"] for draft in rows(store, "drafts", "new")] == [{"en": store}]
+        assert sorted(os.listdir(store)) == ["head", "history"]
+
+
 def racing_editors():
     """A hundred editors, four at a time, each add one to a number, and try again if refused."""
     rows("race", "init")
@@ -212,4 +227,5 @@ corrected_chain()
 corrected_wide_edit()
 older_head()
 swapped_stores()
+linked_copies()
 racing_editors()

@@ -33,3 +33,12 @@ expect_output "$(commit '{"author":"lee","changes":{"a/b":{"to":{"en":"B"}}}}' 2
 expect_output "$(cat errors)" 'tandem: moved 134 bytes past the head from `history` to `cut`'
 expect_output "$(cat site/cut)" "$saved"
 expect_output "$(ls -l site/cut | cut -c 1-10)" -rw-------
+
+# A copy by hard links and its original each keep their own commits, and their permissions.
+cp -al site trial
+commit '{"author":"mona","changes":{"new/fee":{"to":{"en":"Fee 60"}}}}' > /dev/null
+echo '{"author":"mona","changes":{"new/fee":{"to":{"en":"Fee 90"}}}}' | "$PROGRAM" trial commit > /dev/null
+draft='{"passage":"new/fee","version":4,"content":{"en":"Fee %s"},"released":false}'
+expect_output "$("$PROGRAM" site drafts new)" "$(printf "$draft" 60)"
+expect_output "$("$PROGRAM" trial drafts new)" "$(printf "$draft" 90)"
+expect_output "$(ls -l site/history | cut -c 1-10)" -rw-------
