@@ -588,6 +588,22 @@ test "a commit that can't keep what it would cut changes nothing" with scenarios
   })
 }
 
+// A history whose one commit is a byte longer than old_head says.
+const longer_line = `869805aa {"number":1,"transaction":{"author":"mona","changes":{"bags/fee":{"to":{"en":"Fee 900"}}},"after":{},"translations":[]}}`
+
+test "a store whose head ends just before a newline is still read, but takes no commit"
+    with scenarios {
+  repeat = `{"author":"mona","changes":{"bags/fee":{"to":{"en":"Fee 900"}}}}`
+  with_files([longer_line], old_head, () => {
+    expect commit([each(write_drop, repeat)])
+      == complains(3, "the store's history is damaged at commit 1")
+    expect_files([longer_line], old_head)
+    expect scenarios.read_file("s/cut") is none
+    expect run_command("s drafts")
+      == prints([`{"passage":"bags/fee","version":1,"content":{"en":"Fee 900"},"released":false}`])
+  })
+}
+
 // Leaves what a writer that was killed halfway would have.
 fn leave_unfinished_write() {
   committed = scenarios.read_file("s/history") else panic("the store has a history")
