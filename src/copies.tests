@@ -195,7 +195,7 @@ fn Put.apply(self, store: Str, name: Str, text: Str) {
 test "whenever files are put into its store, a commit is either there to read or exits with 3"
     with scenarios {
   set_time_limit(120s)
-  (put, staged) = (each(Put.all), each("Fee", "Fee 90", "Fee 9000"))
+  (put, staged) = (each(Put.all), each("Fee", "Fee 6", "Fee 90", "Fee 9000"))
   names: List<Text> = each(["history"], ["head"], ["history", "head"])
   scenarios.run(main.main, autostart: false, () => {
     fill("staged", staged)

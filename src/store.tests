@@ -254,6 +254,25 @@ test "a head with a good checksum still has to agree with the history" {
   expect load("s") fails Problem.bad_head
 }
 
+test "wherever the head and the history end, a commit is read back or else changes nothing" {
+  [written, translated] = first_commits() else panic("there are two")
+  whole = (line_of(1, written) + line_of(2, translated)).into_bytes()
+  (commits, bytes) = (each(0..=2), each(0..=whole.size))
+  history = whole[..each(bytes, whole.size)]
+  io.make_folders("s")
+  io.save("s/history", history)
+  io.save("s/head", seal(json.encode(Head { commits, bytes })))
+  before = copy Fs.files
+
+  added: List<Transaction> = each([], [editing([("bags/pets", 0, :en("None"))])])
+  add(added) catch Problem.bad_commit(_) {
+    expect Fs.files == before
+    return
+  }
+
+  expect load("s").commits == first_commits()[..commits] + added
+}
+
 test "a store that lost its history isn't taken for an empty one" {
   fill()
   io.remove("s/history")
