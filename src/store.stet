@@ -266,6 +266,12 @@ pub fn update<T: Owned, E>(
   head = read_head(store)
   loaded = store.folder.open(store.history.name)
   var history = replay(loaded, head, head.commits)
+
+  // A reader can do without the last line's newline, but the next line can't.
+  if head.bytes > 0 and loaded.read_exact(head.bytes - 1, 1) != ['\n'] {
+    fail Problem.bad_commit(head.commits)
+  }
+
   outcome = change(edit history)
 
   size = loaded.size()
