@@ -527,6 +527,54 @@ test "a bad correction keeps its batch out" with scenarios {
   })
 }
 
+const sixty_history: List<Text> = [
+  `d976a996 {"number":1,"transaction":{"author":"mona","changes":{"bags/fee":{"to":{"en":"Fee 60"}}},"after":{},"translations":[]}}`,
+  `48e785f9 {"number":2,"transaction":{"author":"omar","changes":{},"after":{},"translations":[{"passage":"bags/fee","version":1,"en":"Fee 60","ar":"الرسم 60"}]}}`,
+]
+
+fn correcting_sixty(author: Str, arabic: Str, number: Int) -> Text {
+  `{"author":"WHO","translations":[{"passage":"bags/fee","version":1,"en":"Fee 60","ar":"TEXT","corrects":NUMBER}]}`
+    .replace("WHO", author)
+    .replace("TEXT", arabic)
+    .replace("NUMBER", "{number}")
+}
+
+fn belongs_to(line: Int, author: Str) -> CommandResult {
+  complains(
+    1,
+    "line {line}: only \"{author}\" may correct their translation of version 1 of bags/fee",
+  )
+}
+
+test "only its translator may correct a translation, and anyone else keeps their batch out"
+    with scenarios {
+  other = each("sara", "mona", "Omar", "omar ", "\u{43e}mar")
+  with_files(sixty_history, fee_head, () => {
+    expect commit([correcting_sixty(other, "الرسم 600", 2)]) == belongs_to(1, "omar")
+    own = correcting_sixty("omar", "الرسوم 60", 2)
+    expect commit([own, correcting_sixty(other, "الرسم 600", 3)]) == belongs_to(2, "omar")
+    expect_files(sixty_history, fee_head)
+
+    expect commit([own]) == prints([`{"commits":[3],"released":[]}`])
+  })
+}
+
+// An earlier release let Sara correct Omar's pair.
+const taken_over = `96bae9bb {"number":3,"transaction":{"author":"sara","changes":{},"after":{},"translations":[{"passage":"bags/fee","version":1,"en":"Fee 60","ar":"الرسم 600","corrects":2}]}}`
+
+test "a stored correction of another's pair is still read and repeated, and the pair is its corrector's"
+    with scenarios {
+  with_files(sixty_history + [taken_over], `87f47c9a {"commits":3,"bytes":473}`, () => {
+    expect commit([
+      correcting_sixty("sara", "الرسم 600", 2),
+      correcting_sixty("sara", "الرسم ٦٠", 3),
+    ]) == prints([`{"commits":[3,4],"released":[]}`])
+    expect commit([correcting_sixty("omar", "الرسم 60", 4)]) == belongs_to(1, "sara")
+    expect run_command("s read --at 3")
+      == reading(3, [`"bags":[{"passage":"bags/fee","version":1,"en":"Fee 60","ar":"الرسم 600"}]`])
+  })
+}
+
 // A store with three commits, and a head from when it had one.
 const cabin_line = `f7fa185c {"number":3,"transaction":{"author":"mona","changes":{"bags/cabin size":{"to":{"en":"55 cm"}}},"after":{},"translations":[]}}`
 
