@@ -561,6 +561,15 @@ fn History.name_refusal(self, transaction: Transaction) -> Refusal? {
   none
 }
 
+// Whether the commit at this index translated the pair's version, and no later one did.
+spec fn is_last_to_translate(commits: [Transaction], index: Int, pair: Translation) -> Bool {
+  0 <= index < commits.size
+    and translates(commits[index], pair.passage, pair.version)
+    and every later in index + 1..commits.size {
+      not translates(commits[later], pair.passage, pair.version)
+    }
+}
+
 // Whether a transaction that isn't a repeat may be committed next.
 pub spec fn is_acceptable(commits: [Transaction], transaction: Transaction) -> Bool {
   is_legible(transaction)
@@ -581,6 +590,17 @@ pub fn History.commit(edit self, take transaction: Transaction) -> Version {
 
   claim if was_sent or fails { identical(self, old self) }
   claim if succeeds and not was_sent { identical(@commits, old @commits + [old transaction]) }
+
+  // Nobody adds a pair for a version that someone else was the last to translate.
+  claim if succeeds and not was_sent {
+    every pair in (old transaction).translations {
+      every index, earlier in old @commits {
+        if is_last_to_translate(old @commits, index, pair) {
+          earlier.author == (old transaction).author
+        }
+      }
+    }
+  }
 
   if @find(transaction) is some(number) { return number }
   if blank_refusal(transaction) is some(reason) { fail reason }

@@ -246,6 +246,15 @@ fn Model.refusal(self, commit: Commit) -> Text? {
     if is_twice { return "{name} is corrected twice in one transaction" }
   }
 
+  // Nothing else is wrong, so each pair's version is either untranslated or being corrected.
+  for pair in commit.pairs {
+    (last, _) = @pair(pair.slot, pair.version) else continue
+    owner = @commits[last - 1].author
+    if owner != commit.author {
+      return "only \"{owner}\" may correct their translation of version {pair.version} of {pair.slot.passage}"
+    }
+  }
+
   none
 }
 

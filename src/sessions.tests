@@ -85,7 +85,10 @@ fn transaction_for(model: Model, step: Step) -> Commit? {
       )
       pairs =
         others.filter_map(((choice, wording)) => next_pair(model, try pick(texts, choice), wording))
-      Commit { author: "sara", pairs: pairs + [next_pair(model, cell, first.1)] }
+
+      // It's sent by the last pair's translator. The others may be someone else's.
+      last = next_pair(model, cell, first.1)
+      Commit { author: model.commits[last.corrects - 1].author, pairs: pairs + [last] }
     }
     :correct_any(choice, number) => {
       // This may name any commit, even its own, for a version that may have no translation.
@@ -126,7 +129,7 @@ fn translating(versions: [(Slot, Int)]) -> Commit? {
     ar: text_for(:ar, slot, version),
   })
 
-  Commit { author: "omar", pairs }
+  Commit { author: if pairs[0].version % 2 == 0 { "sara" } else { "omar" }, pairs }
 }
 
 fn next_pair(model: Model, cell: Cell, wording: Wording) -> Pair {

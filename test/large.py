@@ -38,7 +38,7 @@ def translate(jobs):
 
 def correct(passages, number, text):
     pair = {"version": 1, "en": "Fee", "ar": text, "corrects": number}
-    return {"author": "sara", "translations": [{"passage": passage} | pair for passage in passages]}
+    return {"author": "omar", "translations": [{"passage": passage} | pair for passage in passages]}
 
 
 def long_chain():
