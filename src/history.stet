@@ -225,6 +225,7 @@ pub type Refusal =
   | nothing_to_correct(passage: Passage, version: Version)
   | stale_correction(passage: Passage, version: Version, current: Version)
   | corrected_twice(passage: Passage, version: Version)
+  | not_theirs(passage: Passage, version: Version, translator: Text)
   | replaced(passage: Passage, version: Version, later: Version)
   | blank_author
   | blank_text(passage: Passage)
@@ -561,6 +562,28 @@ fn History.name_refusal(self, transaction: Transaction) -> Refusal? {
   none
 }
 
+// Whether each commit that the transaction's pairs correct has the same author.
+spec fn corrects_own(commits: [Transaction], transaction: Transaction) -> Bool {
+  every pair in transaction.translations {
+    if pair.corrects is some(number) and number <= commits.size {
+      commits[number - 1].author == transaction.author
+    }
+  }
+}
+
+fn History.author_refusal(self, transaction: Transaction) -> Refusal? {
+  claim (result is none) == corrects_own(@commits, transaction)
+
+  for pair in transaction.translations {
+    number = pair.corrects else continue
+    if @commits.get(number - 1) is some(corrected) and corrected.author != transaction.author {
+      return :not_theirs(pair.passage, pair.version, corrected.author)
+    }
+  }
+
+  none
+}
+
 // Whether the commit at this index translated the pair's version, and no later one did.
 spec fn is_last_to_translate(commits: [Transaction], index: Int, pair: Translation) -> Bool {
   0 <= index < commits.size
@@ -574,13 +597,14 @@ spec fn is_last_to_translate(commits: [Transaction], index: Int, pair: Translati
 pub spec fn is_acceptable(commits: [Transaction], transaction: Transaction) -> Bool {
   is_legible(transaction)
     and has_plain_names(commits, transaction)
+    and corrects_own(commits, transaction)
     and is_allowed(commits, transaction)
 }
 
 // Like `add`, but returns the commit's number, and accepts a repeat without adding it. So a script
-// that never got its answer can send the same transaction again. It also refuses invisible text and
-// new names with hidden characters, which `add` can't, since a load has to accept whatever an
-// earlier release did.
+// that never got its answer can send the same transaction again. It also refuses invisible text,
+// new names with hidden characters and corrections of someone else's pair, which `add` can't, since
+// a load has to accept whatever an earlier release did.
 pub fn History.commit(edit self, take transaction: Transaction) -> Version {
   spec was_sent = is_repeat(old @commits, old transaction)
   claim succeeds == (was_sent or is_acceptable(old @commits, old transaction))
@@ -605,6 +629,9 @@ pub fn History.commit(edit self, take transaction: Transaction) -> Version {
   if @find(transaction) is some(number) { return number }
   if blank_refusal(transaction) is some(reason) { fail reason }
   if @name_refusal(transaction) is some(reason) { fail reason }
+
+  // Any other fault is given first, since a wrong `corrects` may name anyone's commit.
+  if @author_refusal(transaction) is some(reason) { fail @refusal(transaction) else reason }
   @add(transaction)
   @size()
 }

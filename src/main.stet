@@ -105,6 +105,8 @@ fn describe(refusal: Refusal) -> Text {
       "`corrects` must be {current}, the commit that last translated version {version} of {passage}"
     :corrected_twice(passage, version) =>
       "version {version} of {passage} is corrected twice in one transaction"
+    :not_theirs(passage, version, translator) =>
+      "only \"{translator}\" may correct their translation of version {version} of {passage}"
     :replaced(passage, version, later) =>
       "version {version} of {passage} was replaced by edit {later}"
     :blank_author => "the author can't be blank"
