@@ -81,6 +81,13 @@ test "one bad line keeps the whole batch out" with scenarios {
   })
 }
 
+test "a misspelled field is reported on its own line, with a suggestion" with scenarios {
+  with_store([], () => {
+    expect commit(["", "", `{"autor":"mona"}`])
+      == complains(2, "line 3: autor: autor isn't allowed here. Did you mean author?")
+  })
+}
+
 test "a lone direction mark isn't a translation" with scenarios {
   with_store([write_fee, translate_pay], () => {
     expect commit([translate_fee.replace("مجانا", `\u200f`)])
