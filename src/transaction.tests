@@ -52,6 +52,40 @@ test "a malformed transaction is refused, with the reason" {
   }
 }
 
+// Between them, these have every field, at every depth.
+const full_lines: List<Text> = [
+  `{"author":"a","changes":{"p/a":{"base":1,"to":{"en":"x"},"replace":true}},"after":{"p/b":1}}`,
+  `{"author":"a","translations":[{"passage":"p/a","version":1,"en":"x","ar":"y","corrects":2}]}`,
+]
+
+test "whichever byte is wrong, a complaint leaves it to the batch to say which line it's on" {
+  for line in full_lines {
+    for at in 0..line.size {
+      for wrong in ["", "z", "zzzzzz", "\r", `\n`, `"`] {
+        expect not complaint(line[..at] + wrong + line[at + 1..]).contains("line")
+      }
+    }
+  }
+}
+
+test "a misspelled field is named at any depth, and so is the one that was meant" {
+  for (field, path) in [
+    ("author", ""),
+    ("after", ""),
+    ("base", "changes.p/a."),
+    ("replace", "changes.p/a."),
+    ("corrects", "translations[0]."),
+  ] {
+    line = full_lines.first_where(line => line.contains(field)) else panic("one of them has it")
+    expect complaint(line.replace(field, "{field}x"))
+      == "{path}{field}x: {field}x isn't allowed here. Did you mean {field}?"
+  }
+
+  // What the sender wrote is given back as it was.
+  expect complaint(`{"changes":{"line 1: p/a":{"bsae":1}}}`)
+    == "changes.line 1: p/a.bsae: bsae isn't allowed here. Did you mean base?"
+}
+
 test "corrects is a commit's number, and null is the same as none" {
   line =
     `{"author":"a","translations":[{"passage":"p/a","version":1,"en":"x","ar":"y","corrects":N}]}`
