@@ -128,7 +128,11 @@ pub data Malformed { reason: Text }
 
 pub fn parse(line: [u8]) -> Transaction {
   json.decode_strict<Transaction>(line) catch e {
+    // The reader only sees this line, so where it names one, it isn't the batch's.
+    described = "{e.reason}"
+    reason = described.trim_prefix("line 1: ")
+
     // The error's own text hides a Map's keys, and so wouldn't name the passage.
-    fail Malformed { reason: if e.path.is_empty() { "{e.reason}" } else { "{e.path}: {e.reason}" } }
+    fail Malformed { reason: if e.path.is_empty() { reason } else { "{e.path}: {reason}" } }
   }
 }
