@@ -155,6 +155,34 @@ test "whenever a backup is swapped in and committed to, neither commit is lost" 
   })
 }
 
+// Moves the store's history to this name, and leaves a link to it.
+fn link_history(store: Str, name: Path) {
+  main_host().run_function(() => {
+    io.rename("./{store}/history", "./{store}/{name.display()}")
+    file_details.make_symlink(name, "./{store}/history")
+  })
+}
+
+test "whenever a store whose history is a link is swapped, the other's link isn't followed in it"
+    with scenarios {
+  swap = each(Swap.all)
+  scenarios.run(main.main, autostart: false, () => {
+    for store in ["old", "staged"] { fill(store, "Fee 60") }
+    spare = read_file("old", "history") else panic("the store has a history")
+    write_file("old/second", spare)
+    link_history("old", "first")
+    link_history("staged", "second")
+    swap.begin()
+    outcome = interrupted(() => commit("site", "new", "New"), () => swap.finish())
+
+    expect read_file("old", "second") == spare
+    shown = [run_command("old drafts"), run_command("site drafts")]
+    saved = shown.count(result => result == drafts([("fee", "Fee 60"), ("new", "New")]))
+    expect saved + shown.count(result => result == drafts([("fee", "Fee 60")])) == 2
+    expect (outcome.exit_code, saved) is (0, 1) | (3, 0) | (3, 1)
+  })
+}
+
 test "whenever its store is swapped, a reader gets one of the two" with scenarios {
   swap = each(Swap.all)
   scenarios.run(main.main, autostart: false, () => {
