@@ -59,8 +59,19 @@ fn Store.confirm(self) {
 fn Store.save(self, name: Str, bytes: [u8]) -> io.Stat {
   claim if succeeds { file_changes.PendingFile.commit returned _ }
   claim before file_changes.PendingFile.commit_unsynced(_) {
-    system.Disk.sync(whole: true) returned :done and Store.confirm returned _
+    system.OpenFile.write_at(at: 0, data: bytes) returned _
+      and system.Disk.sync(whole: true) returned :done
+      and Store.confirm returned _
   }
+
+  claim never uses files except [
+    files.read,
+    file_changes.with_uncommitted_file_in,
+    file_changes.PendingFile.commit_unsynced,
+    file_changes.PendingFile.commit,
+    system.OpenFile.write_at,
+    system.Disk.sync,
+  ]
 
   options = file_changes.SaveOptions { mode: 0o666 }
   file_changes.with_uncommitted_file_in(@folder, name, options, draft => {
@@ -162,6 +173,14 @@ pub fn create(path: Path) {
   }
 
   claim before Store.new(_, folder) { has_turn(folder) }
+  claim io.Folder.open_or_create.calls.size <= 1
+  claim never uses files except [
+    files.read,
+    io.Folder.open_or_create,
+    io.Folder.lock,
+    io.Folder.sync,
+    Store.save,
+  ]
 
   folder = io.Folder.open_or_create(path)
   _lock = folder.lock()
@@ -212,6 +231,7 @@ pub fn update<T: Owned, E>(
   }
 
   // Whatever is cut off is already safe in `cut`, and a writer has no other way to lose it.
+  claim never uses Store.save except [Store.unshare, cut_back, save_head]
   claim before cut_back(store, log, size) {
     any io.File.size(file) returned end {
       file.name == log.name and has_kept(store, log, size, end)
@@ -229,9 +249,7 @@ pub fn update<T: Owned, E>(
     io.Folder.open_appender,
     io.Appender.add,
     io.Appender.sync,
-    Store.unshare,
-    cut_back,
-    save_head,
+    Store.save,
   ]
 
   // No file is written in place until it's this store's alone.
@@ -354,6 +372,7 @@ fn append(edit log: io.Appender, head: Head, history: History) -> Size {
 
 fn save_head(edit store: Store, head: Head) {
   claim if succeeds { Store.save(name: store.head.name) returned _ }
+  claim before Store.save(_, name, _) { name == (old store).head.name }
 
   store.head.stat = store.save(store.head.name, seal(json.encode(head)))
 
