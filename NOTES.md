@@ -1,11 +1,10 @@
 # Notes
 
 ## Open questions
-- **May one translator correct another's pair?** Here they may, by naming its commit in `corrects`.
-  Rule 4 used to say that nobody overwrites "another translator's work", which was kept by refusing
-  every second translation, whoever sent it. The ticket lifts that refusal for `corrects`, and gives
-  none for the author, who is only whoever a transaction says. If a pair should be its author's alone
-  to correct, that's one more refusal in `History.commit`.
+- **Should a store's files be allowed to be symbolic links into a store that's inside its folder?**
+  Here they're followed, like any link within the folder, since such stores have always opened. The
+  two then have the same file, and rule 16 doesn't hold between them. Nothing marks a subfolder as
+  another store, so the cure would be to refuse every commit through a link.
 
 ## Rules that must always hold
 1. A reader never gets a passage paired with a translation of a different version.
@@ -14,8 +13,8 @@
 3. An edit is public exactly when neither it nor any edit that it waits for, however indirectly,
    lacks a translation that's needed. It waits for what it builds on, and for what replaced its
    texts. So one that's fully translated, along with all that it builds on, is never held.
-4. Nobody overwrites an edit or a translation that they haven't seen. A translator's work gives way
-   only to a correction that names its commit, and stays in the log.
+4. Nobody overwrites another translator's work, or an edit or a translation that they haven't seen.
+   A pair gives way only to its own author's correction that names its commit, and stays in the log.
 5. Every held edit is listed with what holds it back.
 6. A commit is saved whole or not at all. Once anyone has been told of it, no crash loses it.
 7. No new passage has a name with a hidden character in it.
@@ -27,6 +26,8 @@
 12. A correction never changes the editor's text, or which edits are released.
 13. What `read --at` gave for a commit, it gives for good.
 14. Sending a transaction again never undoes a correction.
+15. A commit that exits with 0 can be read from the store that it went to.
+16. A commit to one store never changes what another reads.
 
 ## Other rules
 - An edit builds on every earlier edit of a passage that it changes, and every edit whose version of
@@ -47,12 +48,15 @@
 - A correction may leave the wording as it is, or bring back an earlier one. It's still a new commit,
   and the next correction has to name it.
 - A pair that misquotes its version is refused for that, even if its `corrects` is wrong too.
+- A correction of someone else's pair is refused for that only if nothing else is wrong with its
+  transaction.
 - A translator's commit is saved whole, but each edit that it completes is released as soon as that
   edit is ready.
 - A batch has no end mark. If a script dies between two lines, those that it wrote are committed.
   Each transaction is whole.
 - Names and texts are compared exactly, byte for byte. A passage's page ends at its first slash.
-- A field that's unknown or given twice is an error.
+- A field that's unknown or given twice is an error. The message names its line of the batch, and no
+  other.
 - No new text or author may be blank. White space alone is malformed (exit code 2). With control
   characters or invisible marks, such as U+200F, and nothing else, it's refused (exit code 1).
   Any symbol counts as visible, even the empty Braille pattern U+2800.
@@ -74,10 +78,15 @@
 - `init` leaves an existing store as it is. A history that isn't empty counts as one, even with no
   head.
 - A batch of nothing but repeats also moves what's past the head to `cut`.
-- The number of bytes moved leaves out the newline that may be added. A commit that moves them and
-  then fails still reports them. One that's killed may not.
+- The number of bytes moved leaves out the newline that may be added. A commit that has put them in
+  `cut` and then fails still reports them, even if `history` has them too. One that's killed may not.
+- If `head` ends just before a newline, `commit` reports damage at the last commit, even for a batch
+  that would be refused. Every other command takes the store for sound.
 - If a write to `history` or `cut` fails, the commit takes back just what it was writing, and never
   anything that the file had before. A first `cut` may then be left empty.
+- `history`, `head` and `cut` may be symbolic links to other places in the store's folder. If a store
+  with such links is swapped, a command that's running may exit with 3.
 - A `cut` that's a link to `history`, to `head` or out of the store's folder can't keep anything.
 - The author is whoever a transaction says. Who may commit is up to the permissions of the folder
-  and of its files. `init` makes two by the umask, and a new `cut` gets those of `history`.
+  and of its files. `init` makes two by the umask, and a new `cut` gets those of `history`. A file
+  that's replaced by a copy keeps its own.

@@ -85,7 +85,8 @@ $ tandem site read bags --at 8
 ```
 
 To find the number, look for the version's last pair in `tandem site log bags/limit`. A further
-correction would have `"corrects":9`.
+correction would have `"corrects":9`. Only Omar may correct his pair: anyone else changes the wording
+with a new edit.
 
 Upgrade every copy of `tandem` before anyone uses `replace` or `corrects`. A release from before
 either one reports the first commit that has it as damaged.
@@ -126,6 +127,8 @@ transaction has an `author`, and either `changes` or `translations`.
   that gave it its current translation, and then takes that one's place. The version may be public,
   held or superseded. A wrong N is refused with the right one, and a version with no translation
   can't be corrected. Corrections and first translations can share a transaction.
+- A correction has to have the same `author` as commit N, byte for byte. Anyone else is refused, and
+  told who that is. If an earlier release let someone correct another's pair, it's now theirs.
 
 An edit *waits for* those that it builds on, and those that replaced its texts. It's released when
 neither it nor any edit that it waits for, however indirectly, lacks a translation that's needed. In
@@ -150,6 +153,23 @@ the end of `STORE/cut`, with a newline if they don't end in one, and syncs them.
 error how many it moved. If it can't keep them, it exits with 3 and changes neither `history` nor
 `head`. After a crash, `cut` may have some of them twice. No command reads or shortens `cut`: it's
 there for the store's owner, who may delete it.
+
+**Copies.** A store may be copied by hard links, as with `cp -al`, and both go on taking commits. A
+commit first replaces a shared `history` or `cut` with a copy of its own. `history` is also cut by
+replacing it. Either way, that commit needs room for the copy, and exits with 3 if there's none.
+Upgrade every copy of `tandem` first, since earlier releases write to the shared files.
+
+**Swapping and restoring.** A command keeps to the folder that STORE named when it opened it. So you
+can move another store into its place, or switch a link, while commands run. A commit that's under
+way goes whole into one of the two, which may be the old one, or else exits with 3.
+
+**Stop all writers before you put single files into a store.** A commit exits with 3 if it finds that
+`history` or `head` has been replaced or changed since it loaded them, but it can't always tell:
+- A file that arrives in the instant between its last look and a write can be overwritten or added
+  to. That can leave the store damaged until you restore both files again.
+- It misses a file that's written over in place and keeps both its size and its modification time.
+- If it runs after one file has arrived and before the other, it takes them for a pair if they fit.
+  It then commits as usual, and the second file can undo that or leave the store damaged.
 
 Each command reads the whole history into memory. With 200,000 short commits (33 MB), `read` took
 0.2 s and 85 MB.
@@ -181,9 +201,11 @@ These are proved, for every history that's in memory:
   - Each pair repeats the text of a version that wasn't replaced, and no version has two pairs.
   - Each pair's `corrects` is the last commit that translated its version. A first translation has
     none.
+  - Each commit that it corrects has the same author.
   - Its author and its changes' texts are visible, and no pair is visible in just one language.
   - No passage that it starts has a hidden character in its name.
 - Accepting a transaction never changes an earlier commit.
+- No new pair is accepted for a version that someone else was the last to translate.
 - A change with `replace` replaces exactly the earlier versions of its passage that, just then, have
   text, have no translation and aren't replaced already. Nothing else replaces a version, and no
   commit undoes that.
@@ -211,6 +233,9 @@ These are proved, for every history that's in memory:
 These are proved of the calls that reach the files:
 - Only `init` and `commit` write, and they take the folder's exclusive lock before they read the
   head. `init` saves files only after it has found the history empty or missing.
+- They open the folder once, and write only through it, never by a path.
+- Before `commit` adds to `history` or `cut`, it has found that the file has no other hard link, or
+  replaced it with a copy. It never cuts a file in place, except to take back a write that failed.
 - No part of a refused batch is written, and such a batch doesn't touch `cut`.
 - `commit` cuts `history` back only to the end that `head` gave when it was read. First it adds just
   the bytes that would go, and their newline, to `cut`, and syncs it. It never shortens `cut`. The one
@@ -222,11 +247,8 @@ These are proved of the calls that reach the files:
 **Where the proofs stop.** They begin with parsed transactions and a loaded history, and cover calls
 that return, so they don't rule out a panic. Except for `read`, they end with the rows or the receipt,
 before those become JSON. They don't say which bytes are written to `history` and `head` or read
-back, that the lock is still held, or what a crash leaves.
-
-Nor do they say that `commit` writes to the same files that it loaded, and it may not. **Stop all
-writers before you restore a store or put another in its place.** A commit that's running just then
-can report success and yet be lost, or leave the new store damaged. REVIEWS.md shows how.
+back, that the lock is still held, that a file is still the one that was loaded, or what a crash
+leaves.
 
 **Only tested**
 - Telling whether a character or a text is visible. The rules for writers take that answer on trust.
@@ -239,11 +261,15 @@ can report success and yet be lost, or leave the new store damaged. REVIEWS.md s
   lines, a store from the first release, and commands that run at once. So is `cut`, along with the
   line that reports it. One run of faults isn't survived: if a sync of `cut` fails and that write
   can't be undone, a later power cut can lose up to 4 KB of what's added to it next.
-- Malformed input has example tests. A script runs histories of 200,000 commits, 100,000
-  replacements, 100,000 corrections, and real writers that race.
+- Stores are swapped, copied by hard links and given single files before each file operation of a
+  commit. Generated families of copies each have to read just their own commits. A commit is also
+  tried with a `head` that ends at each byte of a history.
+- Malformed input has example tests, and each byte of two transactions is spoiled in turn. A script
+  runs histories of 200,000 commits, 100,000 replacements and 100,000 corrections, real writers that
+  race, and real stores that are swapped or hard-linked.
 
 **Checked at run time.** Every load checks the checksum and number of each commit that it reads, and
-puts it through the rules for accepting one again, except those against invisible text and hidden
-characters in names.
+puts it through the rules for accepting one again, except those against invisible text, hidden
+characters in names and correcting someone else's pair.
 
 Nothing checks that a translation means what its source does.
