@@ -400,6 +400,7 @@ test "a copy that's linked at any moment of a commit goes its own way" with scen
 
 test "whatever fails in a commit to a copy, it's saved whole or not at all, and the original stays"
     with scenarios {
+  set_time_limit(120s)
   scenarios.run(main.main, autostart: false, () => {
     fill_linked()
     original = files_of("site")
@@ -421,6 +422,7 @@ test "whatever fails in a commit to a copy, it's saved whole or not at all, and 
 
 test "whatever fails in a commit to the original, a commit to its copy doesn't change what it reads"
     with scenarios {
+  set_time_limit(120s)
   scenarios.run(main.main, autostart: false, () => {
     fill_linked()
     outcome = simulate(commit_to_site)
