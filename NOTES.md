@@ -1,11 +1,5 @@
 # Notes
 
-## Open questions
-- **Should a store's files be allowed to be symbolic links into a store that's inside its folder?**
-  Here they're followed, like any link within the folder, since such stores have always opened. The
-  two then have the same file, and rule 16 doesn't hold between them. Nothing marks a subfolder as
-  another store, so the cure would be to refuse every commit through a link.
-
 ## Rules that must always hold
 1. A reader never gets a passage paired with a translation of a different version.
 2. Passages that were changed in one transaction become public together, with a replacement standing
@@ -27,7 +21,8 @@
 13. What `read --at` gave for a commit, it gives for good.
 14. Sending a transaction again never undoes a correction.
 15. A commit that exits with 0 can be read from the store that it went to.
-16. A commit to one store never changes what another reads.
+16. A commit to one store never changes what another reads. Two that share a file by a symbolic
+    link aren't separate stores.
 
 ## Other rules
 - An edit builds on every earlier edit of a passage that it changes, and every edit whose version of
