@@ -15,13 +15,10 @@ import io
 import json { Json }
 import system
 import ./history { History, extends }
-import ./transaction { Transaction, Version }
+import ./transaction { Record }
 
 data Head { commits: Size, bytes: Size }
 Head is Json { is_saved = true }
-
-pub data Record { number: Version, transaction: Transaction }
-pub Record is Json { is_saved = true }
 
 pub type Problem = not_a_store | bad_head | bad_commit(number: Int) | linked_cut | changed
 

@@ -1,6 +1,7 @@
 import file_details
 import system { FakeDisk }
 import ./samples { correcting, editing, translating }
+import ./transaction { Transaction, Version }
 
 with Fs, Disk, FileInfo, FileControl = FakeDisk.new()
 

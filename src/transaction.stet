@@ -124,6 +124,10 @@ pub fn Transaction.touches(self, passage: Passage) -> Bool {
   @changes.has(passage) or @translations.any(translation => translation.passage == passage)
 }
 
+// A transaction and its commit's number, as the store saves it and `log` prints it.
+pub data Record { number: Version, transaction: Transaction }
+pub Record is Json { is_saved = true }
+
 pub data Malformed { reason: Text }
 
 pub fn parse(line: [u8]) -> Transaction {

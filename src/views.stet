@@ -4,9 +4,8 @@ import ./blockers { Held, explains, is_oldest_first }
 import ./history { History, has_text, has_version, is_edit, is_latest, is_replaced, matches_source }
 import ./release { is_ready, lacks_translation, rests_on }
 import ./snapshot { Pages, is_laid_out, is_newest_ready, is_public, shows }
-import ./store { Record }
 import ./transaction {
-  Content, Filled, Language, Passage, Transaction, Translation, Version, page_of,
+  Content, Filled, Language, Passage, Record, Transaction, Translation, Version, page_of,
 }
 
 pub type NotFound = public_page(Text) | edit_number(Version)
