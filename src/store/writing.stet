@@ -1,0 +1,142 @@
+// The steps by which a store's files are written.
+part of store
+
+spec fn is_at(store: Store, file: io.File, target: StoreFile) -> Bool {
+  if store.folder.name_of(target.name) returns name { file.name == name }
+}
+
+spec fn is_history(file: io.File) -> Bool {
+  any Store.new(_, _) returned store { is_at(store, file, store.history) }
+}
+
+// Whether this run has read the history's bytes from `start` to `end`, added just those to `cut`,
+// with a newline if they lack one, and synced them.
+spec fn has_kept(store: Store, loaded: io.File, start: Size, end: Size) -> Bool {
+  any io.File.read_exact(file, at, count) returned some(tail) {
+    file.name == loaded.name
+      and at == start
+      and at + count == end
+      and any locate(_, _, role) returned target {
+        role == :cut and any io.Appender.sync(cut) returned _ {
+          is_at(store, cut.file, target)
+            and cut.added == tail + if tail.last() == '\n' { [] } else { ['\n'] }
+        }
+      }
+  }
+}
+
+// Replaces the history with a copy of its first bytes, and returns how that stands. The loaded file
+// itself is never cut. Even if it has no other name now, a store that it was shared with may still
+// have a reader in it, or get it back in a power cut.
+fn cut_back(store: Store, loaded: io.File, size: Size) -> io.Stat {
+  claim before Store.save(_, name, bytes) {
+    name == store.history.name
+      and last io.File.read_exact(at: 0, size: size) returned some(read)
+      and bytes == read
+  }
+
+  store.save(store.history.name, loaded.read_exact(0, size) else fail Problem.changed)
+}
+
+// Adds the loaded history's bytes from `start` to `end` to the end of `cut`, durably.
+fn keep(store: Store, loaded: io.File, start: Size, end: Size) {
+  claim if succeeds { has_kept(store, loaded, start, end) }
+
+  var tail = loaded.read_exact(start, end - start) else fail loaded.error(:changed)
+  if tail.last() != '\n' { tail.push('\n') }
+
+  // A link to one of the store's other files would keep nothing.
+  target = locate(store.path, store.folder, :cut)
+  if is_same_file(target.stat, store.history.stat) or is_same_file(target.stat, store.head.stat) {
+    fail Problem.linked_cut
+  }
+
+  // It gets the history's permissions, so that the same people can read it and add to it.
+  if target.stat is none {
+    _ = store.folder.create_new(target.name, replacing: store.history.name)
+  }
+
+  _ = store.unshare(target)
+  var cut = store.folder.open_appender(target.name)
+  cut.add(tail)
+  cut.sync()
+}
+
+// Writes the commits that `head` doesn't cover yet, and returns the file's new size.
+fn append(edit appender: io.Appender, head: Head, history: History) -> Size {
+  // The lines go just where the head ends, nothing cuts them off, and the sync comes last.
+  proved require appender.size == head.bytes
+  claim io.Appender.cut_to never called
+  claim before io.Appender.add(_, _) { io.Appender.sync never called }
+  claim before io.Appender.sync(_) { io.Appender.add returned _ }
+  claim if succeeds { io.Appender.sync returned _ }
+
+  appender.add(commit_lines(history, head.commits))
+  appender.sync()
+  appender.size
+}
+
+fn save_head(edit store: Store, head: Head) {
+  claim if succeeds { Store.save(name: store.head.name) returned _ }
+  claim before Store.save(_, name, _) { name == (old store).head.name }
+
+  store.head.stat = store.save(store.head.name, head_line(head))
+
+  // A file that was put in during the rename may have undone this.
+  store.confirm()
+}
+
+// Gives the name a new file with these bytes, atomically and durably, and returns how it stands.
+fn Store.save(self, name: Str, bytes: [u8]) -> io.Stat {
+  claim if succeeds { file_changes.PendingFile.commit returned _ }
+  claim before file_changes.PendingFile.commit_unsynced(_) {
+    system.OpenFile.write_at(at: 0, data: bytes) returned _
+      and system.Disk.sync(whole: true) returned :done
+      and Store.confirm returned _
+  }
+
+  claim never uses files except [
+    files.read,
+    file_changes.with_uncommitted_file_in,
+    file_changes.PendingFile.commit_unsynced,
+    file_changes.PendingFile.commit,
+    system.OpenFile.write_at,
+    system.Disk.sync,
+  ]
+
+  options = file_changes.SaveOptions { mode: 0o666 }
+  file_changes.with_uncommitted_file_in(@folder, name, options, draft => {
+    saved = write_draft(draft.file, bytes) catch reason { fail @folder.error(name, reason) }
+
+    // Nothing slow comes between this look and the rename. Only then is the name synced.
+    @confirm()
+    draft.commit_unsynced()
+    draft.commit()
+    saved
+  })
+}
+
+// If the file has other names, as after `cp -al`, this gives its name here to a copy, so that no
+// other store sees what's then written. Returns how the file stands.
+fn Store.unshare(self, target: StoreFile) -> io.Stat? {
+  claim if succeeds {
+    last file_details.metadata_in(path: target.name) returned found
+      and ((found?.links else 0) <= 1 or Store.save(name: target.name) returned _)
+  }
+
+  claim before Store.save(_, name, bytes) {
+    name == target.name and last io.Folder.read(path: name) returned read and bytes == read
+  }
+
+  links = file_details.metadata_in(@folder, target.name)?.links else 0
+  if links > 1 { @save(target.name, @folder.read(target.name)) } else { target.stat }
+}
+
+fn write_draft(file: system.OpenFile, bytes: [u8]) -> io.Stat {
+  file.write_at(0, bytes)
+  if system.Disk.sync(file, whole: true) is :failed(reason) { fail reason }
+  match system.Disk.stat_file(file) {
+    :ok(stat) => stat
+    :failed(reason) => fail reason
+  }
+}
