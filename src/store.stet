@@ -51,7 +51,7 @@ pub fn create(path: Path) {
   _lock = folder.lock()
   var store = Store(path, folder)
   _ = read_head(store) catch Problem.not_a_store {
-    store.history.stat = store.save(store.history.name, [])
+    store.save(store.history.name, [])
     return save_head(edit store, Head { commits: 0, bytes: 0 })
   }
 }
@@ -96,7 +96,7 @@ pub fn update<T: Owned, E>(
   }
 
   // Whatever is cut off is already safe in `cut`, and a writer has no other way to lose it.
-  claim never uses Store.save except [Store.unshare, cut_back, save_head]
+  claim never uses Store.save except [Store.open_to_add, cut_back, save_head]
   claim before cut_back(store, file, size) {
     any io.File.size(measured) returned end {
       measured.name == file.name and has_kept(store, file, size, end)
@@ -111,16 +111,11 @@ pub fn update<T: Owned, E>(
     io.Folder.lock,
     io.Folder.sync,
     io.Folder.create_new,
-    io.Folder.open_appender,
+    Store.open_to_add,
     io.Appender.add,
     io.Appender.sync,
     Store.save,
   ]
-
-  // No file is written in place until it's this store's alone.
-  claim before io.Folder.open_appender(_, name, _, _, _, _) {
-    any Store.unshare(_, target) returned _ { target.name == name }
-  }
 
   // A writer waits for its turn before it looks at the store.
   claim before Store.new(_, folder) { has_turn(folder) }
@@ -160,13 +155,12 @@ pub fn update<T: Owned, E>(
   size = loaded.size()
   store.confirm()
   if size > head.bytes {
-    keep(store, loaded, head.bytes, size)
+    keep(edit store, loaded, head.bytes, size)
     moved = size - head.bytes
-    store.history.stat = cut_back(store, loaded, head.bytes)
+    cut_back(edit store, loaded, head.bytes)
   }
 
-  store.history.stat = store.unshare(store.history)
-  var appender = store.folder.open_appender(store.history.name)
+  var appender = store.open_to_add(store.history.name)
   store.confirm()
   if appender.size != head.bytes { fail Problem.changed }
   bytes = append(edit appender, head, history)
@@ -174,7 +168,7 @@ pub fn update<T: Owned, E>(
   // Our own write would hide one that came just before it, but for the size.
   written = appender.file.stat()
   if written.size != bytes { fail Problem.changed }
-  store.history.stat = written
+  store.record_write(store.history.name, written)
   save_head(edit store, Head { commits: history.size(), bytes })
   outcome
 }

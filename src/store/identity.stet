@@ -29,6 +29,12 @@ fn Store.confirm(self) {
   }
 }
 
+// Records how a file stands after this run has written it, so that `confirm` doesn't take that
+// write for a stranger's. Nothing is recorded of `cut`.
+fn Store.record_write(edit self, name: Str, stat: io.Stat) {
+  if name == @history.name { @history.stat = stat } else if name == @head.name { @head.stat = stat }
+}
+
 fn locate(path: Path, folder: io.Folder, role: Role) -> StoreFile {
   found = folder.stat(role.name)
   if found?.kind != :link { return StoreFile { name: role.name, stat: found } }

@@ -25,12 +25,12 @@ spec fn has_kept(store: Store, loaded: io.File, start: Size, end: Size) -> Bool 
   }
 }
 
-// Replaces the history with a copy of its first bytes, and returns how that stands. The loaded file
-// itself is never cut. Even if it has no other name now, a store that it was shared with may still
-// have a reader in it, or get it back in a power cut.
-fn cut_back(store: Store, loaded: io.File, size: Size) -> io.Stat {
+// Replaces the history with a copy of its first bytes. The loaded file itself is never cut. Even if
+// it has no other name now, a store that it was shared with may still have a reader in it, or get
+// it back in a power cut.
+fn cut_back(edit store: Store, loaded: io.File, size: Size) {
   claim before Store.save(_, name, bytes) {
-    name == store.history.name
+    name == (old store).history.name
       and last io.File.read_exact(at: 0, size: size) returned some(read)
       and bytes == read
   }
@@ -39,8 +39,8 @@ fn cut_back(store: Store, loaded: io.File, size: Size) -> io.Stat {
 }
 
 // Adds the loaded history's bytes from `start` to `end` to the end of `cut`, durably.
-fn keep(store: Store, loaded: io.File, start: Size, end: Size) {
-  claim if succeeds { has_kept(store, loaded, start, end) }
+fn keep(edit store: Store, loaded: io.File, start: Size, end: Size) {
+  claim if succeeds { has_kept(old store, loaded, start, end) }
 
   var tail = loaded.read_exact(start, end - start) else fail loaded.error(:changed)
   if tail.last() != '\n' { tail.push('\n') }
@@ -56,8 +56,7 @@ fn keep(store: Store, loaded: io.File, start: Size, end: Size) {
     _ = store.folder.create_new(target.name, replacing: store.history.name)
   }
 
-  _ = store.unshare(target)
-  var cut = store.folder.open_appender(target.name)
+  var cut = store.open_to_add(target.name)
   cut.add(tail)
   cut.sync()
 }
@@ -80,14 +79,14 @@ fn save_head(edit store: Store, head: Head) {
   claim if succeeds { Store.save(name: store.head.name) returned _ }
   claim before Store.save(_, name, _) { name == (old store).head.name }
 
-  store.head.stat = store.save(store.head.name, head_line(head))
+  store.save(store.head.name, head_line(head))
 
   // A file that was put in during the rename may have undone this.
   store.confirm()
 }
 
-// Gives the name a new file with these bytes, atomically and durably, and returns how it stands.
-fn Store.save(self, name: Str, bytes: [u8]) -> io.Stat {
+// Gives the name a new file with these bytes, atomically and durably.
+fn Store.save(edit self, name: Str, bytes: [u8]) {
   claim if succeeds { file_changes.PendingFile.commit returned _ }
   claim before file_changes.PendingFile.commit_unsynced(_) {
     system.OpenFile.write_at(at: 0, data: bytes) returned _
@@ -105,7 +104,7 @@ fn Store.save(self, name: Str, bytes: [u8]) -> io.Stat {
   ]
 
   options = file_changes.SaveOptions { mode: 0o666 }
-  file_changes.with_uncommitted_file_in(@folder, name, options, draft => {
+  written = file_changes.with_uncommitted_file_in(@folder, name, options, draft => {
     saved = write_draft(draft.file, bytes) catch reason { fail @folder.error(name, reason) }
 
     // Nothing slow comes between this look and the rename. Only then is the name synced.
@@ -114,22 +113,29 @@ fn Store.save(self, name: Str, bytes: [u8]) -> io.Stat {
     draft.commit()
     saved
   })
+
+  @record_write(name, written)
 }
 
-// If the file has other names, as after `cp -al`, this gives its name here to a copy, so that no
-// other store sees what's then written. Returns how the file stands.
-fn Store.unshare(self, target: StoreFile) -> io.Stat? {
-  claim if succeeds {
-    last file_details.metadata_in(path: target.name) returned found
-      and ((found?.links else 0) <= 1 or Store.save(name: target.name) returned _)
+// Opens one of the store's files to add to it. If the file has other names, as after `cp -al`, its
+// name here first goes to a copy, so that no other store sees what's then written.
+fn Store.open_to_add(edit self, name: Str) -> io.Appender {
+  claim never uses files except [files.read, Store.save, io.Folder.open_appender]
+
+  // No file is written in place until it's this store's alone.
+  claim before io.Folder.open_appender(_, opened, _, _, _, _) {
+    opened == name
+      and last file_details.metadata_in(path: name) returned found
+      and ((found?.links else 0) <= 1 or Store.save(name: name) returned _)
   }
 
-  claim before Store.save(_, name, bytes) {
-    name == target.name and last io.Folder.read(path: name) returned read and bytes == read
+  claim before Store.save(_, saved, bytes) {
+    saved == name and last io.Folder.read(path: name) returned read and bytes == read
   }
 
-  links = file_details.metadata_in(@folder, target.name)?.links else 0
-  if links > 1 { @save(target.name, @folder.read(target.name)) } else { target.stat }
+  links = file_details.metadata_in(@folder, name)?.links else 0
+  if links > 1 { @save(name, @folder.read(name)) }
+  @folder.open_appender(name)
 }
 
 fn write_draft(file: system.OpenFile, bytes: [u8]) -> io.Stat {
