@@ -66,22 +66,7 @@ fn run(folder: Path, command: Command) -> Text {
       store.create(folder)
       ""
     }
-    :commit => {
-      // The input is read first, so that a slow script doesn't keep other writers waiting.
-      lines = batch.parse(io.read_stdin())
-      var moved: Size = 0
-      receipt = store.update(
-        folder,
-        edit moved,
-        (edit history) => batch.commit(edit history, lines),
-      ) catch e {
-        report_cut(moved)
-        fail e
-      }
-
-      report_cut(moved)
-      views.json_lines([receipt])
-    }
+    :commit => run_commit(folder)
     :read(pages, when) => views.read(store.load(folder, when.at), pages)
     :drafts(pages, when) => views.json_lines(views.drafts(store.load(folder, when.at), pages))
     :todo(number, only) => views.json_lines(views.jobs(store.load(folder), number, only.into))
@@ -89,6 +74,23 @@ fn run(folder: Path, command: Command) -> Text {
     :log(passage, when) => views.log(store.load(folder, when.at), passage)
   }
 }
+
+fn run_commit(folder: Path) -> Text {
+  // The input is read first, so that a slow script doesn't keep other writers waiting.
+  lines = batch.parse(io.read_stdin())
+  var notice: CutNotice? = none
+  receipt = store.update(
+    folder,
+    on_moved: bytes => { notice = CutNotice { bytes } },
+    change: (edit history) => batch.commit(edit history, lines),
+  )
+
+  views.json_lines([receipt])
+}
+
+// Reports the bytes that went to `cut` when it's dropped, whether or not the commit succeeded. By
+// then the lock is free, so a standard error that nobody reads can't keep other writers waiting.
+unique type CutNotice { bytes: Size } cleanup report_cut(bytes)
 
 fn describe(refusal: Refusal) -> Text {
   match refusal {
@@ -124,7 +126,6 @@ fn report(outcome: Outcome, message: Str) -> u8 {
 }
 
 fn report_cut(moved: Size) {
-  if moved == 0 { return }
   unit: LogLine = if moved == 1 { "byte" } else { "bytes" }
   Log.line("tandem: moved {moved} {unit} past the head from `history` to `cut`")
 }

@@ -74,18 +74,28 @@ pub fn load(path: Path, at: Size? = none) -> History {
   replay(store.folder.open(store.history.name), head, count)
 }
 
-// Lets `change` add commits to the history, and saves them all, or none if it fails. If it moves
-// bytes to `cut`, it sets `moved` to their number, even if it goes on to fail.
+// Lets `change` add commits to the history, and saves them all, or none if it fails. Any bytes past
+// the head go to `cut` first. `on_moved` is given their number once they're safe there, while this
+// run still has the lock.
 pub fn update<T: Owned, E>(
   path: Path,
-  edit moved: Size,
+  on_moved: fn(Size),
   change: fn(edit History) -> T fails E,
 ) -> T {
-  // A head never covers bytes that a power cut could lose, and success means that it's saved.
-  claim before save_head(_, _) { append returned _ }
-  claim before append(appender, _, _) { is_history(appender.file) }
-  claim before io.Appender.add(_, _) { append never returned _ }
-  claim if succeeds { save_head returned _ }
+  // A writer waits for its turn before it looks at the store.
+  claim before Store.new(_, folder) { has_turn(folder) }
+
+  // It writes only in these three steps, and never by a path, which may come to name another store.
+  claim io.Folder.open_to_edit.calls.size <= 1
+  claim never uses files except [
+    files.read,
+    io.Folder.open_to_edit,
+    io.Folder.lock,
+    io.Folder.sync,
+    move_to_cut,
+    add_commits,
+    save_head,
+  ]
 
   // Only what no head covers is ever cut off, and never the new lines or any of `cut`.
   claim before cut_back(_, file, size) {
@@ -95,45 +105,26 @@ pub fn update<T: Owned, E>(
       and append never called
   }
 
-  // Whatever is cut off is already safe in `cut`, and a writer has no other way to lose it.
-  claim never uses Store.save except [Store.open_to_add, cut_back, save_head]
-  claim before cut_back(store, file, size) {
-    any io.File.size(measured) returned end {
-      measured.name == file.name and has_kept(store, file, size, end)
-    }
-  }
-
-  // Nothing is written by its path, which may have come to name another store.
-  claim io.Folder.open_to_edit.calls.size <= 1
-  claim never uses files except [
-    files.read,
-    io.Folder.open_to_edit,
-    io.Folder.lock,
-    io.Folder.sync,
-    io.Folder.create_new,
-    Store.open_to_add,
-    io.Appender.add,
-    io.Appender.sync,
-    Store.save,
-  ]
-
-  // A writer waits for its turn before it looks at the store.
-  claim before Store.new(_, folder) { has_turn(folder) }
-
-  // What's saved begins with all that was there, and the new head covers all of it.
-  claim before append(_, from, now) {
-    last read_head returned found
+  // What's saved begins with all that was there, and nothing is added after it.
+  claim before append(appender, from, now) {
+    is_history(appender.file)
+      and last read_head returned found
       and from == found
       and last replay returned was
       and was.commits.size == from.commits
       and extends(now.commits, was.commits)
   }
 
+  claim before io.Appender.add(_, _) { append never returned _ }
+
+  // The new head covers all of that, once it's synced. Success means that the head is saved.
   claim before save_head(_, saved) {
     last append(_, _, now) returned size
       and saved.commits == now.commits.size
       and saved.bytes == size
   }
+
+  claim if succeeds { save_head returned _ }
 
   folder = io.Folder.open_to_edit(path) catch io.Error { reason: :missing, .. } {
     fail Problem.not_a_store
@@ -143,32 +134,11 @@ pub fn update<T: Owned, E>(
   var store = Store(path, folder)
   head = read_head(store)
   loaded = store.folder.open(store.history.name)
-  var history = replay(loaded, head, head.commits)
-
-  // A reader can do without the last line's newline, but the next line can't.
-  if head.bytes > 0 and loaded.read_exact(head.bytes - 1, 1) != ['\n'] {
-    fail Problem.bad_commit(head.commits)
-  }
-
+  var history = replay_to_extend(loaded, head)
   outcome = change(edit history)
 
-  size = loaded.size()
-  store.confirm()
-  if size > head.bytes {
-    keep(edit store, loaded, head.bytes, size)
-    moved = size - head.bytes
-    cut_back(edit store, loaded, head.bytes)
-  }
-
-  var appender = store.open_to_add(store.history.name)
-  store.confirm()
-  if appender.size != head.bytes { fail Problem.changed }
-  bytes = append(edit appender, head, history)
-
-  // Our own write would hide one that came just before it, but for the size.
-  written = appender.file.stat()
-  if written.size != bytes { fail Problem.changed }
-  store.record_write(store.history.name, written)
+  move_to_cut(edit store, loaded, head.bytes, on_moved)
+  bytes = add_commits(edit store, head, history)
   save_head(edit store, Head { commits: history.size(), bytes })
   outcome
 }

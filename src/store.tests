@@ -12,10 +12,9 @@ fn first_commits() -> List<Transaction> {
 fn next_commit() -> Transaction { editing([("bags/fee", 1, :removed)]) }
 
 fn add(transactions: [Transaction]) {
-  var moved: Size = 0
   update(
     "s",
-    edit moved,
+    _ => {},
     (edit history) => for transaction in transactions { history.add(transaction) },
   )
 }
@@ -107,11 +106,14 @@ test "a cut that's a link to the history or the head keeps nothing, so nothing i
 
 // Commits the transaction to s, and calls `meanwhile` between loading the store and writing to it.
 fn add_while<E>(transaction: Transaction, meanwhile: fn() fails E) {
-  var moved: Size = 0
-  update("s", edit moved, (edit history) => {
-    meanwhile()
-    history.add(transaction)
-  })
+  update(
+    "s",
+    _ => {},
+    (edit history) => {
+      meanwhile()
+      history.add(transaction)
+    },
+  )
 }
 
 // Makes a store, staged, whose history is longer than the one that `fill` makes.

@@ -40,6 +40,17 @@ fn replay(file: io.File, head: Head, count: Size) -> History {
   history
 }
 
+// Reads all the commits, for a writer. A reader can do without the last line's newline, but the
+// next line can't.
+fn replay_to_extend(file: io.File, head: Head) -> History {
+  history = replay(file, head, head.commits)
+  if head.bytes > 0 and file.read_exact(head.bytes - 1, 1) != ['\n'] {
+    fail Problem.bad_commit(head.commits)
+  }
+
+  history
+}
+
 fn checksum(body: [u8]) -> Text { Int(crc.crc32(0, body)).hex(8) }
 
 fn seal(body: Str) -> Text { "{checksum(body)} {body}\n" }

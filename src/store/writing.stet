@@ -25,17 +25,30 @@ spec fn has_kept(store: Store, loaded: io.File, start: Size, end: Size) -> Bool 
   }
 }
 
-// Replaces the history with a copy of its first bytes. The loaded file itself is never cut. Even if
-// it has no other name now, a store that it was shared with may still have a reader in it, or get
-// it back in a power cut.
-fn cut_back(edit store: Store, loaded: io.File, size: Size) {
-  claim before Store.save(_, name, bytes) {
-    name == (old store).history.name
-      and last io.File.read_exact(at: 0, size: size) returned some(read)
-      and bytes == read
+// Moves whatever the history has from `start` on to the end of `cut`.
+fn move_to_cut(edit store: Store, loaded: io.File, start: Size, on_moved: fn(Size)) {
+  // Whatever is cut off is already safe in `cut`, and there's no other way to lose it.
+  claim before cut_back(writer, file, size) {
+    any io.File.size(measured) returned end {
+      measured.name == file.name and has_kept(writer, file, size, end)
+    }
   }
 
-  store.save(store.history.name, loaded.read_exact(0, size) else fail Problem.changed)
+  claim never uses files except [
+    files.read,
+    io.Folder.create_new,
+    Store.open_to_add,
+    io.Appender.add,
+    io.Appender.sync,
+    cut_back,
+  ]
+
+  end = loaded.size()
+  store.confirm()
+  if end <= start { return }
+  keep(edit store, loaded, start, end)
+  on_moved(end - start)
+  cut_back(edit store, loaded, start)
 }
 
 // Adds the loaded history's bytes from `start` to `end` to the end of `cut`, durably.
@@ -61,6 +74,37 @@ fn keep(edit store: Store, loaded: io.File, start: Size, end: Size) {
   cut.sync()
 }
 
+// Replaces the history with a copy of its first bytes. The loaded file itself is never cut. Even if
+// it has no other name now, a store that it was shared with may still have a reader in it, or get
+// it back in a power cut.
+fn cut_back(edit store: Store, loaded: io.File, size: Size) {
+  claim never uses files except [files.read, Store.save]
+  claim before Store.save(_, name, bytes) {
+    name == (old store).history.name
+      and last io.File.read_exact(at: 0, size: size) returned some(read)
+      and bytes == read
+  }
+
+  store.save(store.history.name, loaded.read_exact(0, size) else fail Problem.changed)
+}
+
+// Adds the commits that `head` doesn't cover yet to the store's history, and returns its new size.
+// Fails if anyone else has written to that file.
+fn add_commits(edit store: Store, head: Head, history: History) -> Size {
+  claim never uses files except [files.read, Store.open_to_add, io.Appender.add, io.Appender.sync]
+
+  var appender = store.open_to_add(store.history.name)
+  store.confirm()
+  if appender.size != head.bytes { fail Problem.changed }
+  bytes = append(edit appender, head, history)
+
+  // Our own write would hide one that came just before it, but for the size.
+  written = appender.file.stat()
+  if written.size != bytes { fail Problem.changed }
+  store.record_write(store.history.name, written)
+  bytes
+}
+
 // Writes the commits that `head` doesn't cover yet, and returns the file's new size.
 fn append(edit appender: io.Appender, head: Head, history: History) -> Size {
   // The lines go just where the head ends, nothing cuts them off, and the sync comes last.
@@ -76,6 +120,7 @@ fn append(edit appender: io.Appender, head: Head, history: History) -> Size {
 }
 
 fn save_head(edit store: Store, head: Head) {
+  claim never uses files except [files.read, Store.save]
   claim if succeeds { Store.save(name: store.head.name) returned _ }
   claim before Store.save(_, name, _) { name == (old store).head.name }
 
