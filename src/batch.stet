@@ -1,7 +1,7 @@
 // The input of one `commit` command: a transaction on each line.
 import json { Json }
 import ./history {
-  History, Refusal, extends, is_acceptable, is_ascending, is_edit, is_repeat, is_replaced,
+  History, Refusal, extends, meets_new_rules, is_ascending, is_edit, is_repeat, is_replaced,
   is_replaced_by,
 }
 import ./release { is_ready }
@@ -98,7 +98,7 @@ pub fn commit(edit history: History, lines: [Line]) -> Receipt {
       number <= history.size() and history.commits[number - 1] == lines[earlier].transaction
     }
 
-    commits.push(history.commit(line.transaction) catch reason {
+    commits.push(history.commit_new(line.transaction) catch reason {
       fail RefusedLine { number: line.number, reason }
     })
   }
@@ -181,7 +181,7 @@ pub spec fn is_accepted(commits: [Transaction], lines: [Line], index: Int) -> Bo
   if not 0 <= index < lines.size { return false }
   earlier = with_lines(commits, lines[..index])
   sent = lines[index].transaction
-  is_repeat(earlier, sent) or is_acceptable(earlier, sent)
+  is_repeat(earlier, sent) or meets_new_rules(earlier, sent)
 }
 
 pub spec fn is_first_refused(commits: [Transaction], lines: [Line], index: Int) -> Bool {

@@ -1,4 +1,9 @@
-// Every transaction that has been committed, in order, and the rules for accepting another.
+// Every transaction that has been committed, in order, and the two sets of rules for another.
+//
+// - The stored rules hold for every commit. A load checks them again, by `add_stored`, so a
+//   stricter one would keep old stores from opening.
+// - The new rules are for what's committed from now on, by `commit_new`. They include the stored
+//   ones, and a stricter rule goes here.
 import ./transaction {
   Change, Passage, Transaction, Translation, Version, hidden_char, is_plain, is_visible,
 }
@@ -337,8 +342,8 @@ spec fn are_distinct(translations: [Translation]) -> Bool {
   }
 }
 
-// Whether the transaction may come next after these commits.
-pub spec fn is_allowed(commits: [Transaction], transaction: Transaction) -> Bool {
+// Whether the transaction may be stored next after these commits.
+pub spec fn meets_stored_rules(commits: [Transaction], transaction: Transaction) -> Bool {
   (every passage, change in transaction.changes { may_change(commits, passage, change) })
     and (every passage, version in transaction.after { has_version(commits, passage, version) })
     and are_distinct(transaction.translations)
@@ -371,7 +376,7 @@ pub proof fn replaces_just_then(
   version: Version,
   later: Version,
 ) {
-  require is_allowed(commits, next)
+  require meets_stored_rules(commits, next)
   claim is_replaced_by(commits + [next], passage, version, later)
     == (is_replaced_by(commits, passage, version, later)
       or (later == commits.size + 1
@@ -420,11 +425,13 @@ pub proof fn takes_its_place(commits: [Transaction], next: Transaction, pair: Tr
 // Whatever has happened since, a transaction that has been committed can't be added again, and so
 // can't bring back a wording that was corrected.
 pub proof fn never_added_twice(history: History, transaction: Transaction) {
-  claim if is_repeat(history.commits, transaction) { not is_allowed(history.commits, transaction) }
+  claim if is_repeat(history.commits, transaction) {
+    not meets_stored_rules(history.commits, transaction)
+  }
 }
 
-fn History.refusal(self, transaction: Transaction) -> Refusal? {
-  claim (result is none) == is_allowed(@commits, transaction)
+fn History.stored_refusal(self, transaction: Transaction) -> Refusal? {
+  claim (result is none) == meets_stored_rules(@commits, transaction)
 
   for passage, change in transaction.changes {
     if @change_refusal(passage, change) is some(reason) { return reason }
@@ -437,13 +444,20 @@ fn History.refusal(self, transaction: Transaction) -> Refusal? {
   @translations_refusal(transaction.translations)
 }
 
-// Adds the transaction as the next commit, or fails with a Refusal.
-pub fn History.add(edit self, take transaction: Transaction) {
-  claim succeeds == is_allowed(old @commits, old transaction)
+// Adds a transaction that a store already has as the next commit, or fails with a Refusal.
+pub fn History.add_stored(edit self, take transaction: Transaction) {
+  claim succeeds == meets_stored_rules(old @commits, old transaction)
   claim if succeeds { identical(@commits, old @commits + [old transaction]) }
   claim if fails { identical(self, old self) }
 
-  if @refusal(transaction) is some(reason) { fail reason }
+  if @stored_refusal(transaction) is some(reason) { fail reason }
+  @push(transaction)
+}
+
+// Adds the next commit, and brings the indexes up to date.
+fn History.push(edit self, take transaction: Transaction) {
+  proved require meets_stored_rules(@commits, transaction)
+  claim identical(@commits, old @commits + [old transaction])
 
   // A pair that's been corrected has a different turn from the one that's current.
   prove every index, commit in @commits {
@@ -594,20 +608,29 @@ spec fn is_last_to_translate(commits: [Transaction], index: Int, pair: Translati
 }
 
 // Whether a transaction that isn't a repeat may be committed next.
-pub spec fn is_acceptable(commits: [Transaction], transaction: Transaction) -> Bool {
+pub spec fn meets_new_rules(commits: [Transaction], transaction: Transaction) -> Bool {
   is_legible(transaction)
     and has_plain_names(commits, transaction)
     and corrects_own(commits, transaction)
-    and is_allowed(commits, transaction)
+    and meets_stored_rules(commits, transaction)
 }
 
-// Like `add`, but returns the commit's number, and accepts a repeat without adding it. So a script
-// that never got its answer can send the same transaction again. It also refuses invisible text,
-// new names with hidden characters and corrections of someone else's pair, which `add` can't, since
-// a load has to accept whatever an earlier release did.
-pub fn History.commit(edit self, take transaction: Transaction) -> Version {
+// Returns the first fault in this order. The author comes last, since a wrong `corrects` may name
+// anyone's commit.
+fn History.new_refusal(self, transaction: Transaction) -> Refusal? {
+  claim (result is none) == meets_new_rules(@commits, transaction)
+
+  if blank_refusal(transaction) is some(reason) { return reason }
+  if @name_refusal(transaction) is some(reason) { return reason }
+  if @stored_refusal(transaction) is some(reason) { return reason }
+  @author_refusal(transaction)
+}
+
+// Adds a transaction that a writer has sent, and returns its number, or fails with a Refusal. A
+// repeat gets its old number and isn't added, so a script that never got its answer can try again.
+pub fn History.commit_new(edit self, take transaction: Transaction) -> Version {
   spec was_sent = is_repeat(old @commits, old transaction)
-  claim succeeds == (was_sent or is_acceptable(old @commits, old transaction))
+  claim succeeds == (was_sent or meets_new_rules(old @commits, old transaction))
   claim if succeeds {
     result <= @commits.size and @commits[result - 1] == old transaction
   }
@@ -627,12 +650,8 @@ pub fn History.commit(edit self, take transaction: Transaction) -> Version {
   }
 
   if @find(transaction) is some(number) { return number }
-  if blank_refusal(transaction) is some(reason) { fail reason }
-  if @name_refusal(transaction) is some(reason) { fail reason }
-
-  // Any other fault is given first, since a wrong `corrects` may name anyone's commit.
-  if @author_refusal(transaction) is some(reason) { fail @refusal(transaction) else reason }
-  @add(transaction)
+  if @new_refusal(transaction) is some(reason) { fail reason }
+  @push(transaction)
   @size()
 }
 

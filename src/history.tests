@@ -13,17 +13,21 @@ test "an editor who didn't read the latest version is refused, and nothing is ke
   var history =
     history_of([editing([("bags/fee", 0, :en("Free"))]), editing([("bags/fee", 1, :ar("مئة"))])])
   late = editing([("bags/size", 0, :en("Small")), ("bags/fee", each(0, 1, 3), :en("Ten"))])
-  expect history.add(late) fails :stale_base("bags/fee", 2)
+  expect history.add_stored(late) fails :stale_base("bags/fee", 2)
   expect history.size() == 2 and history.latest("bags/size") is none
 }
 
 test "only a passage that's there can be removed, and it can come back" {
   var history = history_of([editing([("bags/fee", 0, :en("Free"))])])
-  expect history.add(editing([("bags/size", 0, :removed)])) fails :nothing_to_remove("bags/size")
-  history.add(editing([("bags/fee", 1, :removed)]))
-  expect history.add(editing([("bags/fee", 2, :removed)])) fails :nothing_to_remove("bags/fee")
-  expect history.add(editing([("bags/fee", 0, :en("Ten"))])) fails :stale_base("bags/fee", 2)
-  history.add(editing([("bags/fee", 2, :en("Ten"))]))
+  expect history.add_stored(editing([("bags/size", 0, :removed)])) fails :nothing_to_remove(
+    "bags/size"
+  )
+  history.add_stored(editing([("bags/fee", 1, :removed)]))
+  expect history.add_stored(editing([("bags/fee", 2, :removed)])) fails :nothing_to_remove(
+    "bags/fee"
+  )
+  expect history.add_stored(editing([("bags/fee", 0, :en("Ten"))])) fails :stale_base("bags/fee", 2)
+  history.add_stored(editing([("bags/fee", 2, :en("Ten"))]))
   expect history.latest("bags/fee") == 3
 }
 
@@ -32,7 +36,7 @@ test "an edit can't rely on another passage's version, itself or the future" {
     history_of([editing([("bags/fee", 0, :en("Free"))]), editing([("bags/size", 0, :en("Small"))])])
   version = each(2, 3, Int.max_value())
   early = editing([("bags/fee", 1, :en("Ten"))], after: [("bags/fee", version)])
-  expect history.add(early) fails :no_such_version("bags/fee", _)
+  expect history.add_stored(early) fails :no_such_version("bags/fee", _)
 }
 
 fn fee_changed_twice() -> History {
@@ -41,39 +45,37 @@ fn fee_changed_twice() -> History {
 
 test "a translation stays with the version that was read, even if that isn't the latest" {
   var history = fee_changed_twice()
-  history.add(translating([("bags/fee", 1, "Free", "مجانا")]))
+  history.add_stored(translating([("bags/fee", 1, "Free", "مجانا")]))
   expect history.translation("bags/fee", 1) is some(found) and found.ar == "مجانا"
   expect history.translation("bags/fee", 2) is none
 }
 
 test "a translation of other text than its version's is refused" {
   var history = fee_changed_twice()
-  expect history.add(translating([("bags/fee", 2, "Free", "مجانا")])) fails :different_source(
-    "bags/fee",
-    2,
-  )
-  expect history.add(translating([("bags/fee", 3, "Free", "مجانا")])) fails :no_such_version(
+  expect history.add_stored(translating([
+    ("bags/fee", 2, "Free", "مجانا"),
+  ])) fails :different_source("bags/fee", 2)
+  expect history.add_stored(translating([("bags/fee", 3, "Free", "مجانا")])) fails :no_such_version(
     "bags/fee",
     3,
   )
 
-  history.add(editing([("bags/fee", 2, :removed)]))
-  expect history.add(translating([("bags/fee", 3, "Hundred", "مئة")])) fails :different_source(
-    "bags/fee",
-    3,
-  )
+  history.add_stored(editing([("bags/fee", 2, :removed)]))
+  expect history.add_stored(translating([
+    ("bags/fee", 3, "Hundred", "مئة"),
+  ])) fails :different_source("bags/fee", 3)
 }
 
 test "without corrects, a version is translated only once" {
   var history = fee_changed_twice()
-  expect history.add(translating([
+  expect history.add_stored(translating([
     ("bags/fee", 2, "100", "مئة"),
     ("bags/fee", 2, "Ten", "مئة"),
   ])) fails :already_translated("bags/fee", 2)
   expect history.translation("bags/fee", 2) is none
 
-  history.add(translating([("bags/fee", 2, "100", "مئة")]))
-  expect history.add(translating([("bags/fee", 2, "Ten", "مئة")])) fails :already_translated(
+  history.add_stored(translating([("bags/fee", 2, "100", "مئة")]))
+  expect history.add_stored(translating([("bags/fee", 2, "Ten", "مئة")])) fails :already_translated(
     "bags/fee",
     2,
   )
@@ -81,36 +83,36 @@ test "without corrects, a version is translated only once" {
 
 test "a correction has to name the commit that gave the current translation" {
   var history = fee_changed_twice()
-  expect history.add(correcting(each(1, 3), [
+  expect history.add_stored(correcting(each(1, 3), [
     ("bags/fee", 2, "100", "مئة"),
   ])) fails :nothing_to_correct("bags/fee", 2)
 
-  history.add(translating([("bags/fee", 2, "1000", "مئة")]))
-  history.add(correcting(3, [("bags/fee", 2, "10", "مئة")]))
+  history.add_stored(translating([("bags/fee", 2, "1000", "مئة")]))
+  history.add_stored(correcting(3, [("bags/fee", 2, "10", "مئة")]))
   late = correcting(each(2, 3, 5, Int.max_value()), [("bags/fee", 2, "100", "مئة")])
-  expect history.add(late) fails :stale_correction("bags/fee", 2, 4)
+  expect history.add_stored(late) fails :stale_correction("bags/fee", 2, 4)
   expect history.translation("bags/fee", 2)?.en == "10"
 
-  history.add(correcting(4, [("bags/fee", 2, "100", "مئة")]))
+  history.add_stored(correcting(4, [("bags/fee", 2, "100", "مئة")]))
   expect history.translation("bags/fee", 2)?.en == "100" and history.latest("bags/fee") == 2
 }
 
 test "a correction can't change the editor's text, or have a version twice" {
   var history = fee_changed_twice()
-  history.add(translating([("bags/fee", 1, "Free", "مئة")]))
-  expect history.add(correcting(3, [("bags/fee", 1, "100", "مئة")])) fails :different_source(
+  history.add_stored(translating([("bags/fee", 1, "Free", "مئة")]))
+  expect history.add_stored(correcting(3, [("bags/fee", 1, "100", "مئة")])) fails :different_source(
     "bags/fee",
     1,
   )
 
   twice =
     correcting(3, [("bags/fee", 1, "Free", "مجانا"), ("bags/fee", 1, "Free", each("مجانا", "حر"))])
-  expect history.add(twice) fails :corrected_twice("bags/fee", 1)
+  expect history.add_stored(twice) fails :corrected_twice("bags/fee", 1)
 
   // A pair can't correct another in its own transaction.
   var both = translating([("bags/fee", 2, "1000", "مئة"), ("bags/fee", 2, "100", "مئة")])
   both.translations[1].corrects = 4
-  expect history.add(both) fails :nothing_to_correct("bags/fee", 2)
+  expect history.add_stored(both) fails :nothing_to_correct("bags/fee", 2)
   expect history.size() == 3
 }
 
@@ -122,11 +124,14 @@ test "a transaction that's sent again gets its old number, however much has happ
     editing([("bags/fee", 2, :en("Free"))]),
   ]
   var history = history_of(sent)
-  for index, again in sent { expect history.commit(again) == index + 1 }
+  for index, again in sent { expect history.commit_new(again) == index + 1 }
 
   reordered = editing([("bags/size", 0, :en("Small")), ("bags/fee", 0, :en("Free"))])
-  expect history.commit(reordered) == 1 and history.size() == 4
-  expect history.commit(editing([("bags/fee", 1, :en("Nine"))])) fails :stale_base("bags/fee", 4)
+  expect history.commit_new(reordered) == 1 and history.size() == 4
+  expect history.commit_new(editing([("bags/fee", 1, :en("Nine"))])) fails :stale_base(
+    "bags/fee",
+    4,
+  )
 }
 
 test "a repeat gets its old number after its wording is corrected, and has to match in corrects" {
@@ -139,16 +144,16 @@ test "a repeat gets its old number after its wording is corrected, and has to ma
     correcting(5, [("bags/fee", 1, "60", "٦٠")]),
   ]
   var history = History()
-  for index, transaction in sent { expect history.commit(transaction) == index + 1 }
+  for index, transaction in sent { expect history.commit_new(transaction) == index + 1 }
   for index, again in sent {
-    expect history.commit(again) == index + 1
+    expect history.commit_new(again) == index + 1
     expect history.size() == 6 and history.translation("bags/fee", 1)?.ar == "٦٠"
   }
 
   other_number = correcting(each(2, 4, 5), [("bags/fee", 1, "60", "٦٠٠")])
-  expect history.commit(other_number) fails :stale_correction("bags/fee", 1, 6)
+  expect history.commit_new(other_number) fails :stale_correction("bags/fee", 1, 6)
   no_number = translating([("bags/fee", 1, "60", "٦٠")])
-  expect history.commit(no_number) fails :already_translated("bags/fee", 1)
+  expect history.commit_new(no_number) fails :already_translated("bags/fee", 1)
 }
 
 test "an edit replaces just the earlier texts that are untranslated and not replaced already" {
@@ -175,12 +180,34 @@ test "an edit replaces just the earlier texts that are untranslated and not repl
 
 test "a replaced version can't be translated, but can be named in after" {
   var history = fee_changed_twice()
-  history.add(replacing([("bags/fee", 2, :en("Ten"))]))
+  history.add_stored(replacing([("bags/fee", 2, :en("Ten"))]))
   late =
     translating([("bags/fee", 3, "Ten", "عشرة"), ("bags/fee", 1, each("Free", "Other"), "مجانا")])
-  expect history.add(late) fails :replaced("bags/fee", 1, 3)
+  expect history.add_stored(late) fails :replaced("bags/fee", 1, 3)
   expect history.translation("bags/fee", 3) is none
 
-  history.add(editing([("desk/pay", 0, :en("Pay"))], after: [("bags/fee", 1)]))
-  expect history.add(replacing([("bags/fee", 2, :en("Nine"))])) fails :stale_base("bags/fee", 3)
+  history.add_stored(editing([("desk/pay", 0, :en("Pay"))], after: [("bags/fee", 1)]))
+  expect history.add_stored(replacing([("bags/fee", 2, :en("Nine"))])) fails :stale_base(
+    "bags/fee",
+    3,
+  )
+}
+
+test "a new transaction is refused for a blank, a name, a stored rule or its author, in that order" {
+  var history = fee_changed_twice()
+  history.add_stored(translating([("bags/fee", 1, "Free", "مئة")]))
+
+  var sent = editing([("bags/fee", 1, :en("Ten")), ("bags/fee ", 0, :en("\u{200f}"))])
+  expect history.commit_new(sent) fails :blank_text("bags/fee ")
+  sent = editing([("bags/fee", 1, :en("Ten")), ("bags/fee ", 0, :en("Ten"))])
+  expect history.commit_new(sent) fails :hidden_in_name("bags/fee ", ' ')
+
+  sent = correcting(3, [("bags/fee", 1, "Free", "مجانا"), ("bags/fee", 2, "100", "مئة")])
+  sent.author = "sara"
+  expect history.commit_new(sent) fails :nothing_to_correct("bags/fee", 2)
+  sent.translations[1].corrects = none
+  expect history.commit_new(sent) fails :not_theirs("bags/fee", 1, "omar")
+
+  // A store may have it all the same.
+  history.add_stored(sent)
 }

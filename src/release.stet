@@ -3,8 +3,8 @@
 part proofs/release
 
 import ./history {
-  History, extends, has_text, has_version, is_allowed, is_ascending, is_replaced, is_replaced_by,
-  is_translated,
+  History, extends, has_text, has_version, meets_stored_rules, is_ascending, is_replaced,
+  is_replaced_by, is_translated,
 }
 import ./transaction { Passage, Transaction, Version }
 
@@ -387,7 +387,7 @@ pub proof fn corrections_release_nothing(
   next: Transaction,
   number: Version,
 ) {
-  require is_allowed(now.commits, next) and next.changes.is_empty() and number <= now.size()
+  require meets_stored_rules(now.commits, next) and next.changes.is_empty() and number <= now.size()
   require identical(later.commits, now.commits + [next])
   claim is_ready(later.commits, number) == every passage: Passage, version: Version {
     if rests_on(now.commits, number, version) and lacks_translation(now.commits, passage, version) {

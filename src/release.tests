@@ -18,7 +18,7 @@ test "an edit is held until its last passage is translated, and holds up no stra
   ])
   expect held(history) == [1]
 
-  history.add(translating([("checkin/bags", 1, "A bag", "حقيبة")]))
+  history.add_stored(translating([("checkin/bags", 1, "A bag", "حقيبة")]))
   expect held(history) == []
 }
 
@@ -35,7 +35,7 @@ test "edits that build on a held one go out with it" {
   ])
   expect held(history) == [1, 2, 3]
 
-  history.add(translating([("bags/fee", 1, "Free", "مجانا")]))
+  history.add_stored(translating([("bags/fee", 1, "Free", "مجانا")]))
   expect held(history) == []
 }
 
@@ -64,7 +64,7 @@ test "an edit goes out with its replacement, once the other passages of both are
   jobs.swap(each(0..3), 2)
   for job in jobs {
     expect held(history) == [1, 2, 3]
-    history.add(job)
+    history.add_stored(job)
   }
 
   expect held(history) == []
@@ -82,7 +82,7 @@ test "an edit waits for all that its replacement builds on, and so do those that
   ])
   expect held(history) == [2, 3, 5, 6]
 
-  history.add(replacing([("seats/exit", 5, :removed)]))
+  history.add_stored(replacing([("seats/exit", 5, :removed)]))
   expect held(history) == []
 }
 
@@ -94,6 +94,6 @@ test "a translated version isn't replaced, so it doesn't wait for its correction
   ])
   expect held(history) == [1, 3]
 
-  history.add(translating([("desk/pay", 1, "Pay", "ادفع")]))
+  history.add_stored(translating([("desk/pay", 1, "Pay", "ادفع")]))
   expect held(history) == [3]
 }

@@ -46,6 +46,6 @@ pub fn correcting(number: Version, rows: [(Passage, Version, Filled, Filled)]) -
 
 pub fn history_of(transactions: [Transaction]) -> History {
   var history = History()
-  for transaction in transactions { history.add(transaction) }
+  for transaction in transactions { history.add_stored(transaction) }
   history
 }

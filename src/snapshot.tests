@@ -16,7 +16,7 @@ test "readers keep the old pairs until the whole edit is translated" {
   ])
   expect shown(history) == ["bags/fee Free مجانا", "bags/pets No لا"]
 
-  history.add(translating([("desk/pay", 3, "Pay", "ادفع")]))
+  history.add_stored(translating([("desk/pay", 3, "Pay", "ادفع")]))
   expect shown(history) == ["bags/fee 100 مئة", "desk/pay Pay ادفع"]
 }
 
@@ -42,14 +42,14 @@ test "a correction is shown just where the old pair would have been" {
   ])
 
   // Version 1 is superseded, and version 3 is held.
-  history.add(correcting(4, [("bags/fee", 1, "50", "٥٠"), ("bags/fee", 3, "70", "٧٠")]))
+  history.add_stored(correcting(4, [("bags/fee", 1, "50", "٥٠"), ("bags/fee", 3, "70", "٧٠")]))
   expect shown(history) == ["bags/fee 60 ٦٠٠"]
 
-  history.add(correcting(4, [("bags/fee", 2, "60", "٦٠")]))
+  history.add_stored(correcting(4, [("bags/fee", 2, "60", "٦٠")]))
   expect of(history).values()
     == [Translation { passage: "bags/fee", version: 2, en: "60", ar: "٦٠" }]
 
-  history.add(translating([("desk/pay", 3, "Pay", "ادفع")]))
+  history.add_stored(translating([("desk/pay", 3, "Pay", "ادفع")]))
   expect shown(history) == ["bags/fee 70 ٧٠", "desk/pay Pay ادفع"]
 }
 

@@ -15,7 +15,7 @@ fn add(transactions: [Transaction]) {
   update(
     "s",
     _ => {},
-    (edit history) => for transaction in transactions { history.add(transaction) },
+    (edit history) => for transaction in transactions { history.add_stored(transaction) },
   )
 }
 
@@ -111,7 +111,7 @@ fn add_while<E>(transaction: Transaction, meanwhile: fn() fails E) {
     _ => {},
     (edit history) => {
       meanwhile()
-      history.add(transaction)
+      history.add_stored(transaction)
     },
   )
 }

@@ -5,7 +5,7 @@ import unicode
 pub type Language = en | ar
 
 // A passage is named PAGE/NAME, as in baggage/allowance. Stored names are read as this type too, so
-// the stricter rule for new ones is in History.commit.
+// the stricter rule for new ones is in History.new_refusal.
 pub type Passage = Text where is_passage(it), "must be PAGE/NAME"
 
 fn is_passage(text: Str) -> Bool {
@@ -19,7 +19,7 @@ pub fn page_of(passage: Passage) -> Str {
   passage.cut('/').0
 }
 
-// Stored commits are read as this type too, so a stricter rule for new ones goes in History.commit.
+// Stored commits are read as this type too, so a stricter rule goes in History.new_refusal.
 pub type Filled = Text where not unicode.trim(it).is_empty(), "can't be blank"
 
 // Whether the character is anything but white space, a control or a mark that isn't drawn.

@@ -33,7 +33,7 @@ fn replay(file: io.File, head: Head, count: Size) -> History {
     body = unseal(line) else fail damage
     record = json.decode_saved<Record>(body) catch _ { fail damage }
     if record.number != number { fail damage }
-    history.add(record.transaction) catch _ { fail damage }
+    history.add_stored(record.transaction) catch _ { fail damage }
   }
 
   if count == head.commits and reader.position() != head.bytes { fail Problem.bad_commit(count) }
