@@ -8,8 +8,8 @@ import ./transaction {
   Change, Passage, Transaction, Translation, Version, hidden_char, is_plain, is_visible,
 }
 
-// Where a translation is: the index of its commit, and its position in that commit.
-data Place { index: Size, position: Size }
+// Where a pair is: the index of its commit, and its position in that commit.
+data PairLocation { index: Size, position: Size }
 
 // A passage, its version and a pair's `corrects`. No two committed pairs have the same.
 type Turn = (Passage, Version, Version?)
@@ -22,7 +22,7 @@ pub type History {
   // Just those that were committed with `replace`.
   replacing: Map<Passage, List<Version>> = Map(),
   // Where each version's current translation is.
-  translated: Map<(Passage, Version), Place> = Map(),
+  translated: Map<(Passage, Version), PairLocation> = Map(),
   // The commit of each pair that has since been corrected, so that its repeat is still found.
   corrected: Map<Turn, Version> = Map(),
 }
@@ -58,12 +58,12 @@ pub type History {
   }
   claim every index, commit in @commits {
     every translation in commit.translations {
-      @translated.get(key_of(translation)) is some(place)
-        and index <= place.index
-        and (index == place.index or @corrected.get(turn_of(translation)) == index + 1)
+      @translated.get(key_of(translation)) is some(at)
+        and index <= at.index
+        and (index == at.index or @corrected.get(turn_of(translation)) == index + 1)
     }
   }
-  claim every key, place in @translated { has_place(@commits, place, key) }
+  claim every key, at in @translated { has_pair_at(@commits, at, key) }
 
   // No method changes or drops a commit.
   claim every method { extends(@commits, old @commits) }
@@ -130,11 +130,11 @@ spec fn versions_of(versions: Map<Passage, List<Version>>, passage: Passage) -> 
   if versions.get(passage) is some(found) { found } else { [] }
 }
 
-// Whether there's a translation of that version at the place.
-spec fn has_place(commits: [Transaction], place: Place, key: (Passage, Version)) -> Bool {
-  place.index < commits.size
-    and place.position < commits[place.index].translations.size
-    and key_of(commits[place.index].translations[place.position]) == key
+// Whether there's a translation of that version at that location.
+spec fn has_pair_at(commits: [Transaction], at: PairLocation, key: (Passage, Version)) -> Bool {
+  at.index < commits.size
+    and at.position < commits[at.index].translations.size
+    and key_of(commits[at.index].translations[at.position]) == key
 }
 
 // Whether the translation names a version, and has that version's text in that version's language.
@@ -148,11 +148,7 @@ pub spec fn matches_source(commits: [Transaction], translation: Translation) -> 
 }
 
 pub spec fn is_translated(commits: [Transaction], passage: Passage, version: Int) -> Bool {
-  any commit in commits {
-    any translation in commit.translations {
-      translation.passage == passage and translation.version == version
-    }
-  }
+  any commit in commits { translates(commit, passage, version) }
 }
 
 pub spec fn translates(commit: Transaction, passage: Passage, version: Int) -> Bool {
@@ -270,8 +266,8 @@ pub fn History.translation(self, passage: Passage, version: Version) -> read Tra
       }
   }
 
-  place = try @translated.get((passage, version))
-  @commits[place.index].translations[place.position]
+  at = try @translated.get((passage, version))
+  @commits[at.index].translations[at.position]
 }
 
 // Returns the edit that replaced this version of the passage, if one did.
@@ -306,7 +302,7 @@ fn History.translation_refusal(self, translation: Translation) -> Refusal? {
   if @replacement(passage, version) is some(later) { return :replaced(passage, version, later) }
   if not translation.was_made_from(source.to) { return :different_source(passage, version) }
 
-  current: Version? = @translated.get((passage, version)).map(place => place.index + 1)
+  current: Version? = @translated.get((passage, version)).map(at => at.index + 1)
   if translation.corrects == current { return none }
   number = current else return :nothing_to_correct(passage, version)
   if translation.corrects is none { return :already_translated(passage, version) }
@@ -462,9 +458,9 @@ fn History.push(edit self, take transaction: Transaction) {
   // A pair that's been corrected has a different turn from the one that's current.
   prove every index, commit in @commits {
     every translation in commit.translations {
-      if @translated.get(key_of(translation)) is some(place) {
-        current = @commits[place.index].translations[place.position]
-        if index == place.index {
+      if @translated.get(key_of(translation)) is some(at) {
+        current = @commits[at.index].translations[at.position]
+        if index == at.index {
           current == translation
         } else {
           current.corrects != translation.corrects
@@ -474,15 +470,13 @@ fn History.push(edit self, take transaction: Transaction) {
   }
 
   prove every translation in transaction.translations {
-    if @translated.get(key_of(translation)) is some(place) {
-      translation.corrects == place.index + 1
-    }
+    if @translated.get(key_of(translation)) is some(at) { translation.corrects == at.index + 1 }
   }
 
-  add_versions(edit @versions, transaction.changes, @commits.size + 1)
-  add_replacing(edit @replacing, transaction.changes, @commits.size + 1)
+  add_versions(edit @versions, transaction.changes, @commits.size + 1, _ => true)
+  add_versions(edit @replacing, transaction.changes, @commits.size + 1, change => change.replace)
   add_corrected(edit @corrected, transaction.translations, @translated, @commits)
-  add_places(edit @translated, transaction.translations, @commits.size)
+  add_locations(edit @translated, transaction.translations, @commits.size)
   @commits.push(transaction)
 }
 
@@ -510,9 +504,9 @@ fn History.rival(self, transaction: Transaction) -> Version? {
   for passage, change in transaction.changes { return @successor(passage, change.base) }
 
   first = try transaction.translations.first()
-  place = try @translated.get(key_of(first))
-  current = @commits[place.index].translations[place.position]
-  if current.corrects == first.corrects { place.index + 1 } else { @corrected.get(turn_of(first)) }
+  at = try @translated.get(key_of(first))
+  current = @commits[at.index].translations[at.position]
+  if current.corrects == first.corrects { at.index + 1 } else { @corrected.get(turn_of(first)) }
 }
 
 // Returns the version of the passage that was written over this base, if there's one yet.
@@ -655,80 +649,69 @@ pub fn History.commit_new(edit self, take transaction: Transaction) -> Version {
   @size()
 }
 
+// Adds the version to the list of each passage whose change is one to list.
 fn add_versions(
   edit versions: Map<Passage, List<Version>>,
   changes: Map<Passage, Change>,
   version: Version,
-) {
-  claim every passage: Passage {
-    versions_of(versions, passage)
-      == versions_of(old versions, passage) + if changes.has(passage) { [version] } else { [] }
-  }
-
-  for passage, _ in changes { versions.get_or_insert(passage, []).push(version) }
-}
-
-fn add_replacing(
-  edit versions: Map<Passage, List<Version>>,
-  changes: Map<Passage, Change>,
-  version: Version,
+  is_listed: pure fn(Change) -> Bool,
 ) {
   claim every passage: Passage {
     versions_of(versions, passage)
       == versions_of(old versions, passage)
-        + if changes.get(passage) is some(change) and change.replace { [version] } else { [] }
+        + if changes.get(passage) is some(change) and is_listed(change) { [version] } else { [] }
   }
 
   for passage, change in changes {
-    if change.replace { versions.get_or_insert(passage, []).push(version) }
+    if is_listed(change) { versions.get_or_insert(passage, []).push(version) }
   }
 }
 
-// Records the pairs that these translations correct, which `places` still has as current.
+// Records the pairs that these translations correct, which `locations` still has as current.
 fn add_corrected(
   edit corrected: Map<Turn, Version>,
   translations: [Translation],
-  places: Map<(Passage, Version), Place>,
+  locations: Map<(Passage, Version), PairLocation>,
   commits: [Transaction],
 ) {
   proved require are_distinct(translations)
-  proved require every key, place in places { has_place(commits, place, key) }
+  proved require every key, at in locations { has_pair_at(commits, at, key) }
   claim every translation in translations {
-    if translation.corrects is some(number) and places.get(key_of(translation)) is some(place) {
-      corrected.get(turn_of(commits[place.index].translations[place.position])) == number
+    if translation.corrects is some(number) and locations.get(key_of(translation)) is some(at) {
+      corrected.get(turn_of(commits[at.index].translations[at.position])) == number
     }
   }
 
   claim every turn: Turn {
     corrected.get(turn) == (old corrected).get(turn)
-      or (places.get((turn.0, turn.1)) is some(place)
-        and turn == turn_of(commits[place.index].translations[place.position])
+      or (locations.get((turn.0, turn.1)) is some(at)
+        and turn == turn_of(commits[at.index].translations[at.position])
         and any translation in translations { key_of(translation) == (turn.0, turn.1) })
   }
 
   for translation in translations {
     number = translation.corrects else continue
-    place = places[key_of(translation)]
-    corrected[turn_of(commits[place.index].translations[place.position])] = number
+    at = locations[key_of(translation)]
+    corrected[turn_of(commits[at.index].translations[at.position])] = number
   }
 }
 
-fn add_places(
-  edit places: Map<(Passage, Version), Place>,
+fn add_locations(
+  edit locations: Map<(Passage, Version), PairLocation>,
   translations: [Translation],
   index: Size,
 ) {
   proved require are_distinct(translations)
   claim every position, translation in translations {
-    places.get(key_of(translation)) == Place { index, position }
+    locations.get(key_of(translation)) == PairLocation { index, position }
   }
 
   claim every key: (Passage, Version) {
-    places.get(key) == (old places).get(key)
+    locations.get(key) == (old locations).get(key)
       or any translation in translations { key_of(translation) == key }
   }
 
   for position, translation in translations {
-    places[key_of(translation)] = Place { index, position }
+    locations[key_of(translation)] = PairLocation { index, position }
   }
 }
