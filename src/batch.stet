@@ -1,4 +1,6 @@
 // The input of one `commit` command: a transaction on each line.
+part proofs/batch
+
 import json { Json }
 import ./history {
   History, Refusal, extends, meets_new_rules, is_ascending, is_edit, is_repeat, is_replaced,
@@ -120,13 +122,6 @@ pub fn commit(edit history: History, lines: [Line]) -> Receipt {
 
 spec fn is_replaced_after(commits: [Transaction], last: Int, row: Replaced) -> Bool {
   any later in last + 1..=commits.size { is_replaced_by(commits, row.passage, row.version, later) }
-}
-
-proof fn newly_replaced(start: [Transaction], commits: [Transaction], row: Replaced) {
-  require extends(commits, start)
-  claim is_replaced_after(commits, start.size, row)
-    == (is_replaced(commits, row.passage, row.version)
-      and not is_replaced(start, row.passage, row.version))
 }
 
 // Returns what the commits after `last` replaced, in order of version and then of name.
