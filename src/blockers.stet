@@ -2,22 +2,25 @@
 import json { Json }
 import ./history { History, is_ascending }
 import ./release {
-  builds_on, is_awaited, is_parent, is_ready, lacks_translation, lists_replacements, rests_on,
+  builds_on, is_parent_or_replacer, is_parent, is_ready, lacks_translation, lists_replacements,
+  rests_on,
 }
 import ./transaction { Filled, Passage, Transaction, Version }
 
-// `waits_for` has the held edits that this one builds on directly, oldest first. `replaced_by` has
-// the edit that replaced each of its replaced texts, which it waits for too.
+// `held_parents` has the held edits that this one builds on directly, oldest first. `replaced_by`
+// has the edit that replaced each of its replaced texts. It waits for both, though only the first
+// is printed as `waits_for`.
 pub data Held {
   number: Version,
   author: Filled,
   untranslated: List<Passage>,
-  waits_for: List<Version>,
+  held_parents: List<Version>,
   replaced_by: Map<Passage, Version> = Map(),
 }
 
 pub Held is Json {
   number as "edit"
+  held_parents as "waits_for"
   omits_defaults = true
 }
 
@@ -49,20 +52,20 @@ pub spec fn is_oldest_first(edits: [Held]) -> Bool {
 pub spec fn explains(history: History, held: Held) -> Bool {
   held.number <= history.size()
     and not is_ready(history.commits, held.number)
-    and held.untranslated.size + held.waits_for.size + held.replaced_by.size > 0
+    and held.untranslated.size + held.held_parents.size + held.replaced_by.size > 0
     and (every passage: Passage {
       held.untranslated.has(passage) == lacks_translation(history.commits, passage, held.number)
     })
     and held.untranslated.all_distinct(passage => passage)
-    and (every earlier in held.waits_for {
+    and (every earlier in held.held_parents {
       builds_on(history.commits, held.number, earlier) and not is_ready(history.commits, earlier)
     })
     and (every earlier: Version {
-      held.waits_for.has(earlier)
+      held.held_parents.has(earlier)
         == (is_parent(history.commits[held.number - 1], earlier)
           and not is_ready(history.commits, earlier))
     })
-    and is_ascending(held.waits_for)
+    and is_ascending(held.held_parents)
     and lists_replacements(history.commits, held.number, held.replaced_by)
     and every _, later in held.replaced_by { not is_ready(history.commits, later) }
 }
@@ -76,13 +79,13 @@ fn explain(history: History, number: Version, ready: Set<Version>) -> Held {
   commit = history.commits[number - 1]
   direct = release.parents(commit)
   prove every parent in direct { builds_on(history.commits, number, parent) }
-  waits_for = Set.of(direct.filter(parent => not ready.has(parent))).keys().sorted()
+  held_parents = Set.of(direct.filter(parent => not ready.has(parent))).keys().sorted()
   prove every parent: Version { direct.has(parent) == is_parent(commit, parent) }
   prove every parent: Version {
-    waits_for.has(parent) == (direct.has(parent) and not ready.has(parent))
+    held_parents.has(parent) == (direct.has(parent) and not ready.has(parent))
   }
 
-  prove is_ascending(waits_for)
+  prove is_ascending(held_parents)
   untranslated = release.untranslated(history, number).sorted()
   prove untranslated.all_distinct(passage => passage)
   replaced_by = release.replacements(history, number)
@@ -95,9 +98,9 @@ fn explain(history: History, number: Version, ready: Set<Version>) -> Held {
     release.released_together(history.commits, history.commits, passage, number, later)
   }
 
-  prove every parent in waits_for { direct.has(parent) }
-  prove untranslated.size + waits_for.size + replaced_by.size > 0
-  Held { number, author: commit.author, untranslated, waits_for, replaced_by }
+  prove every parent in held_parents { direct.has(parent) }
+  prove untranslated.size + held_parents.size + replaced_by.size > 0
+  Held { number, author: commit.author, untranslated, held_parents, replaced_by }
 }
 
 // Returns the edit, if it's held, and every held edit that it waits for, however indirectly. Their
@@ -143,19 +146,21 @@ fn held_under(history: History, number: Version, ready: Set<Version>) -> Set<Ver
     invariant every other in needed { rests_on(commits, number, other) and not ready.has(other) }
     invariant ready.has(number) or needed.has(number) or pending.has(number)
     invariant every member: Version, other: Version {
-      if needed.has(member) and is_awaited(commits, member, other) {
+      if needed.has(member) and is_parent_or_replacer(commits, member, other) {
         ready.has(other) or needed.has(other) or pending.has(other)
       }
     }
 
     prove every other: Version {
-      if is_awaited(commits, next, other) { rests_on(commits, number, other) }
+      if is_parent_or_replacer(commits, next, other) { rests_on(commits, number, other) }
     } by {
-      release.awaited_is_waited_for(history, next, other)
+      release.parent_or_replacer_is_waited_for(history, next, other)
       release.rests_on_next(commits, number, next, other)
     }
 
-    if not ready.has(next) and needed.add(next) { pending.append(release.awaited(history, next)) }
+    if not ready.has(next) and needed.add(next) {
+      pending.append(release.parents_and_replacers(history, next))
+    }
   }
 
   prove every other in 1..=commits.size {

@@ -16,10 +16,10 @@ fn backlog() -> History {
 
 test "each held edit is listed with its own gaps, and the edits that it waits for" {
   expect all(backlog()) == [
-    Held { number: 1, author: "mona", untranslated: ["bags/fee", "bags/size"], waits_for: [] },
-    Held { number: 2, author: "mona", untranslated: ["seats/exit"], waits_for: [] },
-    Held { number: 3, author: "mona", untranslated: [], waits_for: [1] },
-    Held { number: 4, author: "mona", untranslated: ["desk/pay"], waits_for: [3] },
+    Held { number: 1, author: "mona", untranslated: ["bags/fee", "bags/size"], held_parents: [] },
+    Held { number: 2, author: "mona", untranslated: ["seats/exit"], held_parents: [] },
+    Held { number: 3, author: "mona", untranslated: [], held_parents: [1] },
+    Held { number: 4, author: "mona", untranslated: ["desk/pay"], held_parents: [3] },
   ]
 }
 
@@ -45,7 +45,7 @@ fn corrected() -> History {
 
 test "replaced texts are listed in order of name, and aren't untranslated" {
   first = all(corrected())[0]
-  expect first.untranslated == ["bags/pets"] and first.waits_for == []
+  expect first.untranslated == ["bags/pets"] and first.held_parents == []
   expect first.replaced_by.map((passage, later) => "{passage} {later}")
     == ["bags/fee 5", "bags/size 4"]
 }

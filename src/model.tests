@@ -162,7 +162,7 @@ pub fn Model.replaced(self) -> List<Replaced> {
 pub fn Model.edits(self) -> List<Int> { Set.of(@cells().map(cell => cell.version)).keys() }
 
 // Returns the edit, and all that it waits for.
-fn Model.awaited(self, version: Int) -> Set<Int> {
+fn Model.all_waited_for(self, version: Int) -> Set<Int> {
   (cells, replaced) = (@cells(), @replaced())
   var found = Set.of([version]), known = 0
   while found.size > known {
@@ -187,7 +187,7 @@ fn Model.awaited(self, version: Int) -> Set<Int> {
 
 fn Model.public_edits(self) -> List<Int> {
   unfinished = Set.of(@waiting().map(cell => cell.version))
-  @edits().filter(version => not @awaited(version).has_any(unfinished))
+  @edits().filter(version => not @all_waited_for(version).has_any(unfinished))
 }
 
 fn Model.refusal(self, commit: Commit) -> Text? {
@@ -322,7 +322,7 @@ pub fn Model.drafts(self, names: [Text]) -> CommandResult {
 // Returns the edits that a command about this number is concerned with, or none if it isn't one.
 fn Model.scope(self, number: Int?) -> List<Int>? {
   wanted = number else return @edits()
-  if @edits().has(wanted) { @awaited(wanted).keys().sorted() } else { none }
+  if @edits().has(wanted) { @all_waited_for(wanted).keys().sorted() } else { none }
 }
 
 // An edit's missing texts are in order of their whole names.

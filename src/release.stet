@@ -40,6 +40,7 @@ pub spec fn replaces(commits: [Transaction], later: Int, earlier: Int) -> Bool {
   }
 }
 
+// Whether the edit builds on the other, or the other replaced one of its texts.
 pub spec fn waits_for(commits: [Transaction], number: Int, other: Int) -> Bool {
   claim if result { 1 <= number <= commits.size and 1 <= other <= commits.size }
 
@@ -109,13 +110,13 @@ fn held_flags(history: History) -> List<Bool> {
         waiters[other - 1].has(number)
           == (number <= index
             and is_complete(commits, number)
-            and is_awaited(commits, number, other))
+            and is_parent_or_replacer(commits, number, other))
       }
     }
 
     number: Version = index + 1
     if untranslated(history, number).is_empty() {
-      add_waiter(edit waiters, awaited(history, number), number)
+      add_waiter(edit waiters, parents_and_replacers(history, number), number)
     } else {
       is_held[index] = true
       pending.push(number)
@@ -133,8 +134,8 @@ fn held_flags(history: History) -> List<Bool> {
       number <= commits.size and (is_ready(commits, other) or not is_ready(commits, number))
     }
   } by {
-    awaited_is_waited_for(history, number, other)
-    awaited_is_ready(commits, number, other)
+    parent_or_replacer_is_waited_for(history, number, other)
+    waited_for_is_ready(commits, number, other)
   }
 
   while pending.pop() is some(held) {
@@ -194,12 +195,12 @@ fn hold(edit is_held: List<Bool>, edit pending: List<Version>, edits: [Version])
   }
 }
 
-// Returns the edits that this one waits for directly: its parents, and those that replaced its
-// texts.
-pub fn awaited(history: History, number: Version) -> List<Version> {
+// Returns this edit's parents, and the edits that replaced its texts. A search need follow only
+// these, since they lead to all the others that it waits for.
+pub fn parents_and_replacers(history: History, number: Version) -> List<Version> {
   proved require number <= history.size()
   claim every other: Version {
-    result.has(other) == is_awaited(history.commits, number, other)
+    result.has(other) == is_parent_or_replacer(history.commits, number, other)
   }
 
   claim every other in result { other <= history.size() }
@@ -208,7 +209,7 @@ pub fn awaited(history: History, number: Version) -> List<Version> {
   parents(commit) + commit.changes.filter_map((passage, _) => history.replacement(passage, number))
 }
 
-pub spec fn is_awaited(commits: [Transaction], number: Int, other: Int) -> Bool {
+pub spec fn is_parent_or_replacer(commits: [Transaction], number: Int, other: Int) -> Bool {
   1 <= number <= commits.size
     and (is_parent(commits[number - 1], other) or replaces(commits, other, number))
 }

@@ -19,7 +19,7 @@ pub proof fn released_together(
 
     // Each waits for the other.
     prove replaces(now, replacer, version) and builds_on(now, replacer, version)
-    awaited_is_ready(now, version, replacer)
+    waited_for_is_ready(now, version, replacer)
   } else if version <= now.size {
     // Until it's replaced, the text holds its own edit back.
     prove lacks_translation(now, passage, version)
@@ -44,7 +44,7 @@ pub proof fn stays_ready(commits: [Transaction], next: Transaction, number: Int)
     prove every other in 1..=longer.size {
       if waits_for(longer, member, other) { is_ready(commits, other) }
     } by {
-      awaited_is_ready(commits, member, other)
+      waited_for_is_ready(commits, member, other)
     }
   }
 
@@ -71,7 +71,7 @@ pub proof fn translated_is_ready(commits: [Transaction], number: Int) {
       is_translated_throughout(commits, earlier)
     }
   } by {
-    awaited_is_ready(commits, number, earlier)
+    waited_for_is_ready(commits, number, earlier)
     translated_is_ready(commits, earlier)
   }
 }

@@ -98,7 +98,7 @@ pub proof fn ready_is_complete(commits: [Transaction], number: Int) {
   claim if is_ready(commits, number) { is_complete(commits, number) }
 }
 
-pub proof fn awaited_is_ready(commits: [Transaction], number: Int, other: Int) {
+pub proof fn waited_for_is_ready(commits: [Transaction], number: Int, other: Int) {
   claim if is_ready(commits, number) and waits_for(commits, number, other) {
     is_ready(commits, other)
   }
@@ -137,26 +137,28 @@ pub proof fn older_is_ready(commits: [Transaction], passage: Passage, older: Int
     is_ready(commits, older)
   }
 
-  awaited_is_ready(commits, newer, older)
+  waited_for_is_ready(commits, newer, older)
 }
 
-pub proof fn awaited_is_waited_for(history: History, number: Int, other: Int) {
-  claim if is_awaited(history.commits, number, other) { waits_for(history.commits, number, other) }
+pub proof fn parent_or_replacer_is_waited_for(history: History, number: Int, other: Int) {
+  claim if is_parent_or_replacer(history.commits, number, other) {
+    waits_for(history.commits, number, other)
+  }
 }
 
-// Whether the group has the parents and the replacements of each of its members.
-spec fn has_awaited(commits: [Transaction], is_in: fn(Int) -> Bool) -> Bool {
+// Whether the group has the parents and the replacers of each of its members.
+spec fn has_parents_and_replacers(commits: [Transaction], is_in: fn(Int) -> Bool) -> Bool {
   every member in 1..=commits.size {
     every other in 1..=commits.size {
-      if is_in(member) and is_awaited(commits, member, other) { is_in(other) }
+      if is_in(member) and is_parent_or_replacer(commits, member, other) { is_in(other) }
     }
   }
 }
 
 // Any older version of a passage is reached by way of each later one's base, so only the bases need
 // to be looked at.
-proof fn awaited_are_enough(history: History, is_in: fn(Int) -> Bool) {
-  require has_awaited(history.commits, is_in)
+proof fn parents_and_replacers_suffice(history: History, is_in: fn(Int) -> Bool) {
+  require has_parents_and_replacers(history.commits, is_in)
   claim is_closed(history.commits, is_in)
 
   spec commits = history.commits
@@ -171,7 +173,7 @@ proof fn awaited_are_enough(history: History, is_in: fn(Int) -> Bool) {
 
 proof fn bases_reach_all(history: History, is_in: fn(Int) -> Bool, later: Int, earlier: Int) {
   decreases later
-  require has_awaited(history.commits, is_in)
+  require has_parents_and_replacers(history.commits, is_in)
 
   spec commits = history.commits
   claim if is_in(later) and builds_on(commits, later, earlier) { is_in(earlier) }
@@ -181,7 +183,7 @@ proof fn bases_reach_all(history: History, is_in: fn(Int) -> Bool, later: Int, e
     if has_version(commits, passage, earlier) { is_in(earlier) }
   } by {
     if change.base is some(base) {
-      prove is_awaited(commits, later, base)
+      prove is_parent_or_replacer(commits, later, base)
       bases_reach_all(history, is_in, base, earlier)
     }
   }
@@ -194,13 +196,13 @@ proof fn free_edits_are_ready(history: History, is_held: [Bool], number: Int) {
   require every member in 1..=commits.size {
     is_held[member - 1]
       or (is_complete(commits, member) and every other in 1..=commits.size {
-        if is_awaited(commits, member, other) { not is_held[other - 1] }
+        if is_parent_or_replacer(commits, member, other) { not is_held[other - 1] }
       })
   }
 
   claim if 1 <= number <= commits.size and not is_held[number - 1] { is_ready(commits, number) }
 
-  awaited_are_enough(history, member => is_held.get(member - 1) == false)
+  parents_and_replacers_suffice(history, member => is_held.get(member - 1) == false)
   all_are_ready(commits, member => is_held.get(member - 1) == false, number)
 }
 
@@ -215,7 +217,7 @@ pub proof fn search_is_done(
 
   require number <= commits.size
   require every member: Version, next: Version {
-    if found.has(member) and is_awaited(commits, member, next) {
+    if found.has(member) and is_parent_or_replacer(commits, member, next) {
       is_ready(commits, next) or found.has(next)
     }
   }
@@ -225,7 +227,7 @@ pub proof fn search_is_done(
   }
 
   ready_is_closed(history)
-  awaited_are_enough(
+  parents_and_replacers_suffice(
     history,
     member => is_ready(commits, member) or (1 <= member <= commits.size and found.has(member)),
   )
@@ -241,32 +243,32 @@ proof fn ready_is_closed(history: History) {
   spec commits = history.commits
   claim every number in 1..=commits.size {
     every other in 1..=commits.size {
-      if is_ready(commits, number) and is_awaited(commits, number, other) {
+      if is_ready(commits, number) and is_parent_or_replacer(commits, number, other) {
         is_ready(commits, other)
       }
     }
   } by {
-    awaited_is_ready(commits, number, other)
+    waited_for_is_ready(commits, number, other)
   }
 }
 
-// A held edit lacks a translation itself, or else one that it waits for directly is held.
+// A held edit lacks a translation itself, or else one of its parents or replacers is held.
 pub proof fn held_has_reason(history: History, number: Version) {
   spec commits = history.commits
   claim if is_complete(commits, number) and not is_ready(commits, number) {
     any other in 1..=commits.size {
-      is_awaited(commits, number, other) and not is_ready(commits, other)
+      is_parent_or_replacer(commits, number, other) and not is_ready(commits, other)
     }
   }
 
   if not is_complete(commits, number) or any other in 1..=commits.size {
-    is_awaited(commits, number, other) and not is_ready(commits, other)
+    is_parent_or_replacer(commits, number, other) and not is_ready(commits, other)
   } {
     return
   }
 
   ready_is_closed(history)
 
-  awaited_are_enough(history, member => member == number or is_ready(commits, member))
+  parents_and_replacers_suffice(history, member => member == number or is_ready(commits, member))
   all_are_ready(commits, member => member == number or is_ready(commits, member), number)
 }
