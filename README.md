@@ -44,8 +44,8 @@ $ tandem site drafts bags
 {"passage":"bags/limit","version":3,"content":{"en":"Two bags"},"released":false}
 ```
 
-## Correcting text before it's translated
-Mona commits the wrong fee, and corrects it with `"replace":true`. Nobody has to translate "Fee 600",
+## Replacing text before it's translated
+Mona commits the wrong fee, and replaces it, with `"replace":true`. Nobody has to translate "Fee 600",
 and readers never get it. Her first edit waits for the second, and they go public together.
 
 ```console
@@ -64,7 +64,7 @@ $ echo '{"author":"omar","translations":[{"passage":"bags/fee","version":6,"en":
 
 There are two limits.
 - A text that's already translated is never replaced, even if it's held. It can still go public
-  before its correction.
+  before the text that was meant to replace it.
 - Each replacement makes the older edits wait for newer text. Replacing busy passages faster than
   they're translated holds them all.
 

@@ -29,7 +29,7 @@ test "one edit's blockers include indirect ones, and leave out the rest" {
   expect of_edit(backlog(), 5) == []
 }
 
-fn corrected() -> History {
+fn with_replacements() -> History {
   history_of([
     editing([
       ("bags/size", 0, :en("Small")),
@@ -44,13 +44,13 @@ fn corrected() -> History {
 }
 
 test "replaced texts are listed in order of name, and aren't untranslated" {
-  first = all(corrected())[0]
+  first = all(with_replacements())[0]
   expect first.untranslated == ["bags/pets"] and first.held_parents == []
   expect first.replaced_by.map((passage, later) => "{passage} {later}")
     == ["bags/fee 5", "bags/size 4"]
 }
 
 test "one edit's blockers include its replacements, and all that those wait for" {
-  expect of_edit(corrected(), each(1, 2, 4, 5)).map(held => held.number) == [1, 2, 4, 5]
-  expect of_edit(corrected(), 3).map(held => held.number) == [1, 2, 3, 4, 5]
+  expect of_edit(with_replacements(), each(1, 2, 4, 5)).map(held => held.number) == [1, 2, 4, 5]
+  expect of_edit(with_replacements(), 3).map(held => held.number) == [1, 2, 3, 4, 5]
 }

@@ -381,14 +381,14 @@ const wrong_fees: List<Text> = [
 
 const wrong_fees_head = `6d8398c2 {"commits":5,"bytes":773}`
 
-const correct_fee =
+const replace_fee =
   `{"author":"sara","changes":{"bags/fee":{"base":4,"to":{"en":"Fee 60"},"replace":true}}}`
 
-test "a fee is corrected before it's translated, and readers never get the wrong ones"
+test "a fee is replaced before it's translated, and readers never get the wrong ones"
     with scenarios {
   with_files(fee_history + wrong_fees, wrong_fees_head, () => {
     expect commit([
-      correct_fee,
+      replace_fee,
       `{"author":"omar","translations":[{"passage":"checkin/pay","version":3,"en":"Pay at the desk","ar":"ادفع عند المكتب"}]}`,
     ])
       == prints([
@@ -411,7 +411,7 @@ test "a fee is corrected before it's translated, and readers never get the wrong
     ]) == complains(1, "line 1: version 3 of bags/fee was replaced by edit 6")
 
     expect commit([
-      correct_fee,
+      replace_fee,
       `{"author":"omar","translations":[{"passage":"bags/fee","version":6,"en":"Fee 60","ar":"الرسم 60"}]}`,
     ]) == prints([`{"commits":[6,8],"released":[3,4,6]}`])
 

@@ -86,7 +86,7 @@ test "an edit waits for all that its replacement builds on, and so do those that
   expect held(history) == []
 }
 
-test "a translated version isn't replaced, so it doesn't wait for its correction" {
+test "a translated version isn't replaced, so it doesn't wait for the edit that has replace" {
   var history = history_of([
     editing([("bags/fee", 0, :en("600")), ("desk/pay", 0, :en("Pay"))]),
     translating([("bags/fee", 1, "600", "ستمئة")]),

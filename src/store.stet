@@ -4,7 +4,7 @@
 // - `head` says how much of that file is committed. Replacing it is what commits a batch, so
 //   any flaw before that point is damage. What's past it may be an unfinished write, or commits
 //   that are newer than a restored head.
-// - `cut` gets whatever a writer finds past that point. It's for the owner, and is never read.
+// - `cut` gets whatever a writer finds past that point. It's for the owner, and is never loaded.
 //
 // Writers take turns. Readers take no lock, since a file's bytes never change: it's added to, or
 // else replaced.

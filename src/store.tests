@@ -40,7 +40,7 @@ test "a folder isn't a store until it's made one" {
   expect Fs.files.is_empty()
 }
 
-test "an unfinished write is ignored, even if its line is whole, and then written over" {
+test "an unfinished write is ignored, even if its line is whole, and then cut off" {
   fill()
   lost = Record { number: 3, transaction: editing([("bags/pets", 0, :en("Never committed"))]) }
   tail = seal(json.encode(lost))

@@ -1,5 +1,6 @@
 #!/bin/sh
-# Takes one edit from its commit to its readers, through the built program and real files.
+# Tries the built program on real files: an edit's way to its readers, a stale base, a commit after
+# an older head is restored, and a copy by hard links.
 set -eu
 
 expect_output() {
