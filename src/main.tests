@@ -3,40 +3,13 @@ import tasks
 import server/scenarios {
   CommandResult, check_all_or_nothing, check_concurrent, power_loss, run_command,
 }
-
-const write_fee =
-  `{"author":"mona","changes":{"bags/fee":{"to":{"en":"Free"}},"desk/pay":{"to":{"ar":"ادفع"}}}}`
-
-const translate_fee =
-  `{"author":"omar","translations":[{"passage":"bags/fee","version":1,"en":"Free","ar":"مجانا"}]}`
-
-const translate_pay =
-  `{"author":"sara","translations":[{"passage":"desk/pay","version":1,"en":"Pay","ar":"ادفع"}]}`
-
-const raise_fee = `{"author":"mona","changes":{"bags/fee":{"base":1,"to":{"en":"Ten"}}}}`
-
-const bags_page = `"bags":[{"passage":"bags/fee","version":1,"en":"Free","ar":"مجانا"}]`
-const desk_page = `"desk":[{"passage":"desk/pay","version":1,"en":"Pay","ar":"ادفع"}]`
-
-// Runs the scene on a machine whose store, s, has these commits.
-fn with_store(commits: [Str], scene: fn()) {
-  scenarios.run(main, autostart: false, () => {
-    expect run_command("s init") == CommandResult {}
-    if not commits.is_empty() { expect commit(commits).exit_code == 0 }
-    scene()
-  })
+import ./end_to_end/fixtures {
+  Stored, bags_page, desk_page, fee_fifty, fee_sixty, head_before_newline, invisible_fee, marked,
+  marked_name, older_head, past_older_head, raise_fee, slips, starting, taken_over, translate_fee,
+  translate_pay, with_corrects, with_replace, write_drop, write_fee, wrong_fees,
 }
-
-fn commit(lines: [Str]) -> CommandResult { run_command("s commit", input: lines.join("\n")) }
-
-fn prints(lines: [Str]) -> CommandResult { CommandResult { stdout: lines.join("\n") + "\n" } }
-
-fn complains(exit_code: u8, message: Str) -> CommandResult {
-  CommandResult { exit_code, stderr: "tandem: {message}\n" }
-}
-
-fn reading(snapshot: Int, pages: [Str]) -> CommandResult {
-  prints(["\{\"snapshot\":{snapshot},\"pages\":\{{pages.join(",")}}}"])
+import ./end_to_end/machine {
+  commit, complains, expect_files, moved, prints, reading, with_files, with_machine, with_store,
 }
 
 test "two pages go public with the last translation, and old snapshots stay as they were"
@@ -140,10 +113,7 @@ test "marks alone are never a text or an author, but may go with any character t
 test "invisible text that an earlier release accepted is still read, repeated and translated"
     with scenarios {
   write_mark = `{"author":"mona","changes":{"bags/fee":{"to":{"en":"\u200e"}}}}`
-  saved = `2da68473 {"number":1,"transaction":{"author":"mona","changes":{"bags/fee":{"to":{"en":"MARK"}}},"after":{},"translations":[]}}`
-  with_store([], () => {
-    scenarios.write_file("s/head", `2af87eab {"commits":1,"bytes":126}` + "\n")
-    scenarios.write_file("s/history", saved.replace("MARK", "\u{200e}") + "\n")
+  with_files(invisible_fee, () => {
     expect commit([write_mark]) == prints([`{"commits":[1],"released":[]}`])
 
     one_sided = translate_fee.replace("Free", `\u200e`)
@@ -154,41 +124,12 @@ test "invisible text that an earlier release accepted is still read, repeated an
   })
 }
 
-// Two lines of a history, which make bags/fee public as "Fee 50".
-const fee_history: List<Text> = [
-  `831796f6 {"number":1,"transaction":{"author":"mona","changes":{"bags/fee":{"to":{"en":"Fee 50"}}},"after":{},"translations":[]}}`,
-  `7bd19843 {"number":2,"transaction":{"author":"omar","changes":{},"after":{},"translations":[{"passage":"bags/fee","version":1,"en":"Fee 50","ar":"الرسم 50"}]}}`,
-]
-
-const fee_head = `7a4f79fd {"commits":2,"bytes":294}`
-
-fn text_of(lines: [Text]) -> Text { lines.map(line => "{line}\n").join("") }
-
-// Runs the scene on a machine whose store, s, has files with these lines.
-fn with_files(history: [Text], head: Str, scene: fn()) {
-  with_store([], () => {
-    scenarios.write_file("s/history", text_of(history))
-    scenarios.write_file("s/head", text_of([head]))
-    scene()
-  })
-}
-
-fn expect_files(history: [Text], head: Str) {
-  expect scenarios.read_file("s/history") == text_of(history)
-  expect scenarios.read_file("s/head") == text_of([head])
-}
-
-// An edit with no base. The name is as JSON spells it.
-fn starting(name: Str) -> Text {
-  `{"author":"lee","changes":{"NAME":{"to":{"en":"Fee 60"}}}}`.replace("NAME", name)
-}
-
 fn hidden(line: Int, name: Str, code: Str) -> CommandResult {
   complains(1, "line {line}: the new name \"{name}\" has a hidden character, U+{code}")
 }
 
 test "a name with a hidden character doesn't start a second passage" with scenarios {
-  with_files(fee_history, fee_head, () => {
+  with_files(fee_fifty, () => {
     expect commit([starting(`bags/fee\u200f`)]) == hidden(1, `bags/fee\xe2\x80\x8f`, "200F")
     expect commit([starting("bags/fee ")]) == hidden(1, "bags/fee ", "0020")
     expect commit([starting("bags/cabin size"), starting("bags /fee")])
@@ -197,7 +138,7 @@ test "a name with a hidden character doesn't start a second passage" with scenar
       expect commit([starting(name)]) == hidden(1, name, code)
     }
 
-    expect_files(fee_history, fee_head)
+    expect_files(fee_fifty)
 
     weight = `{"author":"sara","changes":{"حقائب/وزن الحقيبة":{"to":{"ar":"\u200f23 كغ"}}}}`
     expect commit([weight, starting("bags/cabin size")])
@@ -205,21 +146,12 @@ test "a name with a hidden character doesn't start a second passage" with scenar
   })
 }
 
-// An earlier release added these to fee_history. MARK stands for U+200F.
-const marked_lines: List<Text> = [
-  `2be890ee {"number":3,"transaction":{"author":"lee","changes":{"bags/feeMARK":{"to":{"en":"Fee 60"}}},"after":{},"translations":[]}}`,
-  `609c95ff {"number":4,"transaction":{"author":"omar","changes":{},"after":{},"translations":[{"passage":"bags/feeMARK","version":3,"en":"Fee 60","ar":"الرسم 60"}]}}`,
-]
-
-fn marked(text: Str) -> Text { text.replace("MARK", "\u{200f}") }
-
 test "a passage that already has a hidden character in its name is used like any other"
     with scenarios {
   fifty = `{"passage":"bags/fee","version":1,"en":"Fee 50","ar":"الرسم 50"}`
   sixty = marked(`{"passage":"bags/feeMARK","version":3,"en":"Fee 60","ar":"الرسم 60"}`)
   removal = marked(`{"author":"mona","changes":{"bags/feeMARK":{"base":3,"to":"removed"}}}`)
-  history = fee_history + marked_lines.map(line => marked(line))
-  with_files(history, `501b9c35 {"commits":4,"bytes":593}`, () => {
+  with_files(marked_name, () => {
     expect run_command("s read") == reading(4, ["\"bags\":[{fifty},{sixty}]"])
     expect commit([starting(`bags/fee\u200f`), removal])
       == prints([`{"commits":[3,5],"released":[5]}`])
@@ -346,11 +278,6 @@ test "the log has every commit, or one passage's" with scenarios {
   })
 }
 
-// The edit, with this JSON as the `replace` of its last change.
-fn with_replace(line: Str, value: Str) -> Text {
-  "{line.trim_suffix("}}}")},\"replace\":{value}}}}"
-}
-
 test "replace is logged only if it's true, and a repeat has to match in it" with scenarios {
   is_replacing = each(false, true)
   (sent, other) =
@@ -372,21 +299,12 @@ test "replace is logged only if it's true, and a repeat has to match in it" with
   })
 }
 
-// These follow fee_history. Edits 3 and 4 get the fee wrong, and edit 5 relies on edit 3.
-const wrong_fees: List<Text> = [
-  `5524677a {"number":3,"transaction":{"author":"mona","changes":{"bags/fee":{"base":1,"to":{"en":"Fee 600"}},"checkin/pay":{"to":{"en":"Pay at the desk"}}},"after":{},"translations":[]}}`,
-  `ffbbcbab {"number":4,"transaction":{"author":"lee","changes":{"bags/fee":{"base":3,"to":{"en":"Fee 660"}}},"after":{},"translations":[]}}`,
-  `40af4420 {"number":5,"transaction":{"author":"lee","changes":{"help/fees":{"to":{"ar":"انظر الرسوم"}}},"after":{"bags/fee":3},"translations":[]}}`,
-]
-
-const wrong_fees_head = `6d8398c2 {"commits":5,"bytes":773}`
-
 const replace_fee =
   `{"author":"sara","changes":{"bags/fee":{"base":4,"to":{"en":"Fee 60"},"replace":true}}}`
 
 test "a fee is replaced before it's translated, and readers never get the wrong ones"
     with scenarios {
-  with_files(fee_history + wrong_fees, wrong_fees_head, () => {
+  with_files(wrong_fees, () => {
     expect commit([
       replace_fee,
       `{"author":"omar","translations":[{"passage":"checkin/pay","version":3,"en":"Pay at the desk","ar":"ادفع عند المكتب"}]}`,
@@ -449,19 +367,9 @@ test "a fee is replaced before it's translated, and readers never get the wrong 
   })
 }
 
-// A store in which Omar has made three slips. Two are public, and the third is in held edit 3.
-const slips: List<Text> = [
-  `3baaa0a0 {"number":1,"transaction":{"author":"mona","changes":{"bags/fee":{"to":{"en":"Fee 60"}},"bags/limit":{"to":{"en":"One bag"}}},"after":{},"translations":[]}}`,
-  `49d77cda {"number":2,"transaction":{"author":"omar","changes":{},"after":{},"translations":[{"passage":"bags/fee","version":1,"en":"Fee 60","ar":"الرسم 600"},{"passage":"bags/limit","version":1,"en":"One bag","ar":"حقيبتان"}]}}`,
-  `013c4b27 {"number":3,"transaction":{"author":"lee","changes":{"bags/fee":{"base":1,"to":{"en":"Fee 70"}},"checkin/drop":{"to":{"ar":"سلّم حقيبتك"}}},"after":{},"translations":[]}}`,
-  `b59e7da9 {"number":4,"transaction":{"author":"omar","changes":{},"after":{},"translations":[{"passage":"checkin/drop","version":3,"en":"Drop yuor bag","ar":"سلّم حقيبتك"}]}}`,
-]
-
-const slips_head = `d0fd6d4a {"commits":4,"bytes":780}`
-
 test "slips are corrected, old snapshots stay as they were, and no repeat undoes a correction"
     with scenarios {
-  with_files(slips, slips_head, () => {
+  with_files(slips, () => {
     expect commit([
       `{"author":"omar","translations":[{"passage":"bags/fee","version":1,"en":"Fee 60","ar":"الرسم 60","corrects":2},{"passage":"bags/limit","version":1,"en":"One bag","ar":"حقيبة واحدة","corrects":2}]}`,
     ]) == prints([`{"commits":[5],"released":[]}`])
@@ -506,11 +414,6 @@ test "slips are corrected, old snapshots stay as they were, and no repeat undoes
   })
 }
 
-// The translator's commit, with this JSON as the `corrects` of its last pair.
-fn with_corrects(line: Str, value: Str) -> Text {
-  "{line.trim_suffix("}]}")},\"corrects\":{value}}]}"
-}
-
 test "a bad correction keeps its batch out" with scenarios {
   correction = with_corrects(translate_fee, "2")
   with_store([write_fee, translate_fee], () => {
@@ -534,11 +437,6 @@ test "a bad correction keeps its batch out" with scenarios {
   })
 }
 
-const sixty_history: List<Text> = [
-  `d976a996 {"number":1,"transaction":{"author":"mona","changes":{"bags/fee":{"to":{"en":"Fee 60"}}},"after":{},"translations":[]}}`,
-  `48e785f9 {"number":2,"transaction":{"author":"omar","changes":{},"after":{},"translations":[{"passage":"bags/fee","version":1,"en":"Fee 60","ar":"الرسم 60"}]}}`,
-]
-
 fn correcting_sixty(author: Str, arabic: Str, number: Int) -> Text {
   `{"author":"WHO","translations":[{"passage":"bags/fee","version":1,"en":"Fee 60","ar":"TEXT","corrects":NUMBER}]}`
     .replace("WHO", author)
@@ -556,22 +454,19 @@ fn belongs_to(line: Int, author: Str) -> CommandResult {
 test "only its translator may correct a translation, and anyone else keeps their batch out"
     with scenarios {
   other = each("sara", "mona", "Omar", "omar ", "\u{43e}mar")
-  with_files(sixty_history, fee_head, () => {
+  with_files(fee_sixty, () => {
     expect commit([correcting_sixty(other, "الرسم 600", 2)]) == belongs_to(1, "omar")
     own = correcting_sixty("omar", "الرسوم 60", 2)
     expect commit([own, correcting_sixty(other, "الرسم 600", 3)]) == belongs_to(2, "omar")
-    expect_files(sixty_history, fee_head)
+    expect_files(fee_sixty)
 
     expect commit([own]) == prints([`{"commits":[3],"released":[]}`])
   })
 }
 
-// An earlier release let Sara correct Omar's pair.
-const taken_over = `96bae9bb {"number":3,"transaction":{"author":"sara","changes":{},"after":{},"translations":[{"passage":"bags/fee","version":1,"en":"Fee 60","ar":"الرسم 600","corrects":2}]}}`
-
 test "a stored correction of another's pair is still read and repeated, and the pair is its corrector's"
     with scenarios {
-  with_files(sixty_history + [taken_over], `87f47c9a {"commits":3,"bytes":473}`, () => {
+  with_files(taken_over, () => {
     expect commit([
       correcting_sixty("sara", "الرسم 600", 2),
       correcting_sixty("sara", "الرسم ٦٠", 3),
@@ -582,36 +477,23 @@ test "a stored correction of another's pair is still read and repeated, and the 
   })
 }
 
-// A store with three commits, and a head from when it had one.
-const cabin_line = `f7fa185c {"number":3,"transaction":{"author":"mona","changes":{"bags/cabin size":{"to":{"en":"55 cm"}}},"after":{},"translations":[]}}`
-
-const old_head = `ad606264 {"commits":1,"bytes":129}`
-
-const write_drop = `{"author":"lee","changes":{"checkin/drop":{"to":{"en":"Drop your bag"}}}}`
-
-fn newer_history() -> List<Text> { fee_history + [cabin_line] }
-
-fn moved(count: Int) -> Text {
-  "tandem: moved {count} bytes past the head from `history` to `cut`\n"
-}
-
 test "commits that an older head doesn't cover are moved to cut, and the writer is told"
     with scenarios {
   resize = `{"author":"lee","changes":{"bags/cabin size":{"base":3,"to":{"en":"56 cm"}}}}`
-  with_files(newer_history(), old_head, () => {
+  with_files(older_head, () => {
     expect commit([resize])
       == complains(1, "line 1: bags/cabin size is new, so it can't have a base")
     expect scenarios.read_file("s/cut") is none
-    expect_files(newer_history(), old_head)
+    expect_files(older_head)
 
     outcome = commit([write_drop])
-    expect scenarios.read_file("s/cut") == text_of(newer_history()[1..])
+    expect scenarios.read_file("s/cut") == past_older_head
     expect outcome
       == CommandResult { ..prints([`{"commits":[2],"released":[]}`]), stderr: moved(300) }
 
     // Now there's nothing to cut.
     expect commit([write_drop]) == prints([`{"commits":[2],"released":[]}`])
-    expect scenarios.read_file("s/cut") == text_of(newer_history()[1..])
+    expect scenarios.read_file("s/cut") == past_older_head
   })
 }
 
@@ -625,34 +507,31 @@ test "the newline that ends a cut isn't counted, and a repeat cuts too" with sce
 }
 
 test "a commit that fails after it has cut still says what it moved" with scenarios {
-  with_files(newer_history(), old_head, () => {
+  with_files(older_head, () => {
     scenarios.main_host().edit_disk((edit disk) => { disk.max_file_size = 500 })
     outcome = commit([write_drop.replace("Drop", "Drop ".repeat(100))])
     expect outcome.exit_code == 3 and outcome.stderr.starts_with(moved(300))
-    expect scenarios.read_file("s/cut") == text_of(newer_history()[1..])
-    expect_files(newer_history()[..1], old_head)
+    expect scenarios.read_file("s/cut") == past_older_head
+    expect_files(Stored { ..older_head, history: older_head.history[..1] })
   })
 }
 
 test "a commit that can't keep what it would cut changes nothing" with scenarios {
-  with_files(newer_history(), old_head, () => {
+  with_files(older_head, () => {
     scenarios.write_file("s/cut/in-the-way", "x\n")
     outcome = commit([write_drop])
     expect outcome.exit_code == 3 and outcome.stdout == "" and outcome.stderr.contains("s/cut")
-    expect_files(newer_history(), old_head)
+    expect_files(older_head)
   })
 }
-
-// A history whose one commit is a byte longer than old_head says.
-const longer_line = `869805aa {"number":1,"transaction":{"author":"mona","changes":{"bags/fee":{"to":{"en":"Fee 900"}}},"after":{},"translations":[]}}`
 
 test "a store whose head ends just before a newline is still read, but takes no commit"
     with scenarios {
   repeat = `{"author":"mona","changes":{"bags/fee":{"to":{"en":"Fee 900"}}}}`
-  with_files([longer_line], old_head, () => {
+  with_files(head_before_newline, () => {
     expect commit([each(write_drop, repeat)])
       == complains(3, "the store's history is damaged at commit 1")
-    expect_files([longer_line], old_head)
+    expect_files(head_before_newline)
     expect scenarios.read_file("s/cut") is none
     expect run_command("s drafts")
       == prints([`{"passage":"bags/fee","version":1,"content":{"en":"Fee 900"},"released":false}`])
@@ -679,9 +558,9 @@ test "whatever fails, a batch is saved whole or not at all" with scenarios {
 
 test "whatever fails, what was past the head is still in the history, or else is in cut"
     with scenarios {
-  tail = text_of(newer_history()[1..])
+  tail = past_older_head
   earlier = each("", "an earlier cut\n")
-  with_files(newer_history(), old_head, () => {
+  with_files(older_head, () => {
     if earlier != "" { scenarios.write_file("s/cut", earlier) }
     simulate(() => { _ = commit([write_drop]) })
     if each(false, true) { expect commit([write_drop]).exit_code == 0 }
@@ -689,12 +568,12 @@ test "whatever fails, what was past the head is still in the history, or else is
 
     cut = scenarios.read_file_bytes("s/cut") else []
     expect cut.starts_with(earlier)
-    if not cut.contains(tail) { expect_files(newer_history(), old_head) }
+    if not cut.contains(tail) { expect_files(older_head) }
   })
 }
 
 test "whatever fails, init makes a whole store or none" with scenarios {
-  scenarios.run(main, autostart: false, () => check_all_or_nothing("s init", reads: ["s read"]))
+  with_machine(() => check_all_or_nothing("s init", reads: ["s read"]))
 }
 
 test "what a reader was shown survives a power cut, even if its writer died" with scenarios {
@@ -731,7 +610,7 @@ test "two commands at once act as if one ran after the other" with scenarios {
 }
 
 test "a reader never takes a store that's being made for a damaged one" with scenarios {
-  scenarios.run(main, autostart: false, () => {
+  with_machine(() => {
     results = simulate(only: [], () => tasks.map_index(2, index => {
       if index == 0 { return run_command("s read") }
       expect run_command("s init") == CommandResult {}
@@ -813,12 +692,12 @@ test "of two corrections that race each other and a repeat of the slip, just one
 }
 
 test "of writers who race past an older head, one moves the bytes and is told" with scenarios {
-  with_files(newer_history(), old_head, () => {
+  with_files(older_head, () => {
     results =
       simulate(only: [], () => tasks.map_index(3, index => commit([starting("new/{index}")])))
     expect results.all(result => result.exit_code == 0)
     expect results.map(result => result.stderr).join("") == moved(300)
-    expect scenarios.read_file("s/cut") == text_of(newer_history()[1..])
+    expect scenarios.read_file("s/cut") == past_older_head
   })
 }
 
