@@ -3,7 +3,7 @@ import file_details
 import io
 import sim
 import server/scenarios { CommandResult, main_host, power_loss, run_command, write_file }
-import ./main
+import ./end_to_end/machine { tear, with_machine }
 
 fn fee(name: Str, text: Str) -> Text {
   `{"author":"mona","changes":{"bags/NAME":{"to":{"en":"TEXT"}}}}`
@@ -25,14 +25,10 @@ fn read_file(store: Str, name: Str) -> Text? {
 }
 
 // Makes a store with one commit, and an unfinished write after it.
-fn fill(store: Str, text: Str) {
+fn make_torn_store(store: Str, text: Str) {
   expect run_command("{store} init") == CommandResult {}
   expect commit(store, "fee", text).exit_code == 0
-  tear(store)
-}
-
-fn tear(store: Str) {
-  main_host().run_function(() => io.open_to_write("./{store}/history").add("torn in {store}"))
+  tear(store, "torn in {store}")
 }
 
 // What `drafts` prints for a store whose commits wrote these passages, which are in order of name.
@@ -113,9 +109,9 @@ test "whenever its store is swapped, a commit goes whole into one, and leaves th
     with scenarios {
   set_time_limit(120s)
   (swap, staged) = (each(Swap.all), each("Fee 6", "Fee 90", "Fee 9000"))
-  scenarios.run(main.main, autostart: false, () => {
-    fill("old", "Fee 60")
-    fill("staged", staged)
+  with_machine(() => {
+    make_torn_store("old", "Fee 60")
+    make_torn_store("staged", staged)
     (old_files, staged_files) = (files_of("old"), files_of("staged"))
     swap.begin()
     outcome = interrupted(() => commit("site", "new", "New"), () => swap.finish())
@@ -134,9 +130,9 @@ test "whenever its store is swapped, a commit goes whole into one, and leaves th
 test "whenever a backup is swapped in and committed to, neither commit is lost" with scenarios {
   set_time_limit(120s)
   swap = each(Swap.all)
-  scenarios.run(main.main, autostart: false, () => {
-    fill("old", "Fee 60")
-    fill("staged", "Fee 60")
+  with_machine(() => {
+    make_torn_store("old", "Fee 60")
+    make_torn_store("staged", "Fee 60")
     swap.begin()
     outcome = interrupted(
       () => commit("site", "second", "Second"),
@@ -166,8 +162,8 @@ fn link_history(store: Str, name: Path) {
 test "whenever a store whose history is a link is swapped, the other's link isn't followed in it"
     with scenarios {
   swap = each(Swap.all)
-  scenarios.run(main.main, autostart: false, () => {
-    for store in ["old", "staged"] { fill(store, "Fee 60") }
+  with_machine(() => {
+    for store in ["old", "staged"] { make_torn_store(store, "Fee 60") }
     spare = read_file("old", "history") else panic("the store has a history")
     write_file("old/second", spare)
     link_history("old", "first")
@@ -185,9 +181,9 @@ test "whenever a store whose history is a link is swapped, the other's link isn'
 
 test "whenever its store is swapped, a reader gets one of the two" with scenarios {
   swap = each(Swap.all)
-  scenarios.run(main.main, autostart: false, () => {
-    fill("old", "Fee 60")
-    fill("staged", "Fee 9000")
+  with_machine(() => {
+    make_torn_store("old", "Fee 60")
+    make_torn_store("staged", "Fee 9000")
     swap.begin()
     shown = interrupted(() => run_command("site drafts"), () => swap.finish())
     expect shown == drafts([("fee", "Fee 60")]) or shown == drafts([("fee", "Fee 9000")])
@@ -196,9 +192,9 @@ test "whenever its store is swapped, a reader gets one of the two" with scenario
 
 test "whenever a store takes the place of its folder, init leaves that store alone" with scenarios {
   swap = each(Swap.all)
-  scenarios.run(main.main, autostart: false, () => {
+  with_machine(() => {
     main_host().run_function(() => io.make_folders("old"))
-    fill("staged", "Fee 60")
+    make_torn_store("staged", "Fee 60")
     staged_files = files_of("staged")
     swap.begin()
     expect interrupted(() => run_command("site init"), () => swap.finish()) == CommandResult {}
@@ -225,13 +221,13 @@ test "whenever files are put into its store, a commit is either there to read or
   set_time_limit(120s)
   (put, staged) = (each(Put.all), each("Fee", "Fee 6", "Fee 90", "Fee 9000"))
   names: List<Text> = each(["history"], ["head"], ["history", "head"])
-  scenarios.run(main.main, autostart: false, () => {
-    fill("staged", staged)
+  with_machine(() => {
+    make_torn_store("staged", staged)
     texts = names.map(name => read_file("staged", name) else panic("the store has it"))
     var harmed = List<Int>()
     for moment in 1..=last_moment {
       site = "site{moment}"
-      fill(site, "Fee 60")
+      make_torn_store(site, "Fee 60")
       outcome = interrupted_at(
         moment,
         () => commit(site, "new", "New"),
@@ -269,7 +265,7 @@ fn link_copy(from: Str, to: Str) {
 
 test "a store and its hard-linked copy each get their own first commit" with scenarios {
   text = each("Fee 90", "Fee 900", "Fee 9000")
-  scenarios.run(main.main, autostart: false, () => {
+  with_machine(() => {
     expect run_command("site init") == CommandResult {}
     link_copy("site", "trial")
     outcomes = [commit("site", "fee", "Fee 60"), commit("trial", "fee", text)]
@@ -290,7 +286,7 @@ data Expected { passages: List<(Text, Text)> = [], heads: List<Text> = [] }
 test "however stores are copied, each reads its own commits, and they change no other's files" (
   steps: Steps,
 ) with scenarios {
-  scenarios.run(main.main, autostart: false, () => {
+  with_machine(() => {
     expect run_command("s0 init") == CommandResult {}
     var stores: List<Expected> = [Expected {}]
     for index, step in steps {
@@ -311,7 +307,7 @@ test "however stores are copied, each reads its own commits, and they change no 
           expect commit(store, name, text).stdout == receipt(stores[chosen].passages.size)
           expect others.map(other => files_of("s{other}")) == before
         }
-        :tear(_) => tear(store)
+        :tear(_) => tear(store, "torn in {store}")
         :rewind(_) => if stores[chosen].heads.pop() is some(head) {
           Put.moved.apply(store, "head", head)
           _ = stores[chosen].passages.pop()
@@ -328,8 +324,8 @@ test "however stores are copied, each reads its own commits, and they change no 
 
 // Makes site, with two commits and a `cut`, and a hard-linked copy, trial, whose head has only the
 // first. An earlier release left them so, if the copy was made between those commits.
-fn fill_linked() {
-  fill("site", "Fee 60")
+fn make_linked_stores() {
+  make_torn_store("site", "Fee 60")
   head = read_file("site", "head") else panic("the store has a head")
   expect commit("site", "limit", "One bag").exit_code == 0
   link_copy("site", "trial")
@@ -350,8 +346,8 @@ fn trial_drafts(count: Size) -> CommandResult {
 }
 
 test "hard-linked stores take commits at once" with scenarios {
-  scenarios.run(main.main, autostart: false, () => {
-    fill_linked()
+  with_machine(() => {
+    make_linked_stores()
     if each(false, true) {
       outcome = interrupted(commit_to_site, () => { expect commit_to_trial().stdout == receipt(2) })
       expect outcome == CommandResult { stdout: receipt(3) }
@@ -367,8 +363,8 @@ test "hard-linked stores take commits at once" with scenarios {
 }
 
 test "a reader gets its own store, whenever it and its copy take commits" with scenarios {
-  scenarios.run(main.main, autostart: false, () => {
-    fill_linked()
+  with_machine(() => {
+    make_linked_stores()
     shown = interrupted(
       () => run_command("site drafts"),
       () => {
@@ -381,8 +377,8 @@ test "a reader gets its own store, whenever it and its copy take commits" with s
 }
 
 test "a copy that's linked at any moment of a commit goes its own way" with scenarios {
-  scenarios.run(main.main, autostart: false, () => {
-    fill("site", "Fee 60")
+  with_machine(() => {
+    make_torn_store("site", "Fee 60")
     outcome = interrupted(
       () => commit("site", "limit", "One bag"),
       () => {
@@ -401,8 +397,8 @@ test "a copy that's linked at any moment of a commit goes its own way" with scen
 test "whatever fails in a commit to a copy, it's saved whole or not at all, and the original stays"
     with scenarios {
   set_time_limit(120s)
-  scenarios.run(main.main, autostart: false, () => {
-    fill_linked()
+  with_machine(() => {
+    make_linked_stores()
     original = files_of("site")
     outcome = simulate(commit_to_trial)
     if each(false, true) {
@@ -423,8 +419,8 @@ test "whatever fails in a commit to a copy, it's saved whole or not at all, and 
 test "whatever fails in a commit to the original, a commit to its copy doesn't change what it reads"
     with scenarios {
   set_time_limit(120s)
-  scenarios.run(main.main, autostart: false, () => {
-    fill_linked()
+  with_machine(() => {
+    make_linked_stores()
     outcome = simulate(commit_to_site)
     expect commit_to_trial().stdout == receipt(2)
     power_loss()

@@ -5,10 +5,12 @@ import server/scenarios {
 }
 import ./end_to_end/fixtures {
   Stored, bags_page, desk_page, head_before_newline, older_head, past_older_head, raise_fee,
-  starting, translate_fee, translate_pay, with_corrects, with_replace, write_drop, write_fee,
+  starting, translate_fee, translate_pay, unfinished_write, with_corrects, with_replace, write_drop,
+  write_fee,
 }
 import ./end_to_end/machine {
-  commit, complains, expect_files, moved, prints, reading, with_files, with_machine, with_store,
+  commit, complains, expect_files, moved, prints, reading, tear, with_files, with_machine,
+  with_store,
 }
 
 test "two pages go public with the last translation, and old snapshots stay as they were"
@@ -93,9 +95,9 @@ test "commits that an older head doesn't cover are moved to cut, and the writer 
 test "the newline that ends a cut isn't counted, and a repeat cuts too" with scenarios {
   with_store([write_fee], () => {
     expect scenarios.read_file("s/cut") is none
-    leave_unfinished_write()
+    tear("s", unfinished_write)
     expect commit([write_fee]).stderr == moved(1100)
-    expect scenarios.read_file("s/cut") == "unfinished ".repeat(100) + "\n"
+    expect scenarios.read_file("s/cut") == unfinished_write + "\n"
   })
 }
 
@@ -131,15 +133,9 @@ test "a store whose head ends just before a newline is still read, but takes no 
   })
 }
 
-// Leaves what a writer that was killed halfway would have.
-fn leave_unfinished_write() {
-  committed = scenarios.read_file("s/history") else panic("the store has a history")
-  scenarios.write_file("s/history", committed + "unfinished ".repeat(100))
-}
-
 test "whatever fails, a batch is saved whole or not at all" with scenarios {
   with_store([write_fee], () => {
-    if each(false, true) { leave_unfinished_write() }
+    if each(false, true) { tear("s", unfinished_write) }
     input = [translate_fee, translate_pay, raise_fee].join("\n")
 
     // A second try moves what the first left unfinished, so `cut` may differ. The next test has it.
@@ -191,7 +187,7 @@ test "two commands at once act as if one ran after the other" with scenarios {
   set_time_limit(120s)
   (first, second) = (each(Job.all), each(Job.all))
   with_store([write_fee, translate_fee], () => {
-    leave_unfinished_write()
+    tear("s", unfinished_write)
     check_concurrent(
       first.arguments,
       second.arguments,

@@ -1,4 +1,5 @@
-// Short ways for tests to write transactions and histories.
+// Short ways for tests to write transactions and histories, and to tear a store.
+import io
 import ./history { History }
 import ./transaction { Change, Content, Filled, Passage, Transaction, Translation, Version }
 
@@ -48,4 +49,11 @@ pub fn history_of(transactions: [Transaction]) -> History {
   var history = History()
   for transaction in transactions { history.add_stored(transaction) }
   history
+}
+
+// Adds bytes that the head doesn't cover to the store's history, in place and durably.
+pub fn leave_past_head(store: Str, bytes: [u8]) {
+  file = io.open_to_write("./{store}/history")
+  file.add(bytes)
+  file.sync()
 }

@@ -1,6 +1,6 @@
 import file_details
 import system { FakeDisk }
-import ./samples { correcting, editing, translating }
+import ./samples { correcting, editing, leave_past_head, translating }
 import ./transaction { Transaction, Version }
 
 with Fs, Disk, FileInfo, FileControl = FakeDisk.new()
@@ -19,13 +19,13 @@ fn add(transactions: [Transaction]) {
   )
 }
 
-fn fill() {
+fn make_store() {
   create("s")
   add(first_commits())
 }
 
 test "what's committed is read back, whole or up to a commit" {
-  fill()
+  make_store()
   create("s")
   expect load("s").commits == first_commits()
   expect load("s", at: 1).commits == first_commits()[..1]
@@ -41,10 +41,10 @@ test "a folder isn't a store until it's made one" {
 }
 
 test "an unfinished write is ignored, even if its line is whole, and then cut off" {
-  fill()
+  make_store()
   lost = Record { number: 3, transaction: editing([("bags/pets", 0, :en("Never committed"))]) }
   tail = seal(json.encode(lost))
-  io.save("s/history", io.read("s/history") + tail.bytes[..each(1, 30, tail.size)])
+  leave_past_head("s", tail.bytes[..each(1, 30, tail.size)])
   expect load("s").commits == first_commits()
 
   add([next_commit()])
@@ -60,12 +60,12 @@ test "whatever is past the head is added to whatever cut has" (
   earlier: List<u8>?,
   tails: List<List<u8>>,
 ) {
-  fill()
+  make_store()
   if earlier is some(bytes) { io.save("s/cut", bytes) }
   var expected = copy earlier
   for tail in tails {
     committed = io.read("s/history")
-    io.save("s/history", committed + tail)
+    leave_past_head("s", tail)
     add([])
     if not tail.is_empty() { expected = concat([expected else [], ended(tail)]) }
     expect Fs.files.get("s/cut") == expected
@@ -73,17 +73,10 @@ test "whatever is past the head is added to whatever cut has" (
   }
 }
 
-// Returns the history's bytes, which now go on past the head.
-fn fill_past_head() -> List<u8> {
-  fill()
-  history = concat([io.read("s/history"), "saved work\n"])
-  io.save("s/history", history)
-  history
-}
-
 test "nothing is cut if the disk can't keep it, and the next try keeps it through a power cut" {
-  history = fill_past_head()
-  head = io.read("s/head")
+  make_store()
+  leave_past_head("s", "saved work\n")
+  (history, head) = (io.read("s/history"), io.read("s/head"))
   io.save("s/cut", "earlier\n")
   if each(true, false) { Fs.free_bytes = 5 } else { Fs.syncs_before_failure = 1 }
   expect add([next_commit()]) fails io.Error { .. }
@@ -97,8 +90,9 @@ test "nothing is cut if the disk can't keep it, and the next try keeps it throug
 }
 
 test "a cut that's a link to the history or the head keeps nothing, so nothing is cut" {
-  history = fill_past_head()
-  head = io.read("s/head")
+  make_store()
+  leave_past_head("s", "saved work\n")
+  (history, head) = (io.read("s/history"), io.read("s/head"))
   file_details.make_symlink(each("history", "head"), "s/cut")
   expect add([next_commit()]) fails Problem.linked_cut
   expect io.read("s/history") == history and io.read("s/head") == head
@@ -116,7 +110,7 @@ fn add_while<E>(transaction: Transaction, meanwhile: fn() fails E) {
   )
 }
 
-// Makes a store, staged, whose history is longer than the one that `fill` makes.
+// Makes a store, staged, whose history is longer than the one that `make_store` makes.
 fn stage_longer() -> List<Transaction> {
   commits = [editing([("bags/fee", 0, :en("Fee ".repeat(100)))])]
   create("s")
@@ -127,7 +121,7 @@ fn stage_longer() -> List<Transaction> {
 
 test "a commit stays with the store that it loaded, when another takes that one's name" {
   staged = stage_longer()
-  fill()
+  make_store()
   add_while(next_commit(), () => {
     io.rename("s", "old")
     io.rename("staged", "s")
@@ -139,7 +133,7 @@ test "a commit stays with the store that it loaded, when another takes that one'
 
 test "a commit fails, and changes nothing, if another store's files are moved in under it" {
   staged = stage_longer()
-  fill()
+  make_store()
   expect add_while(
     next_commit(),
     () => for name in ["history", "head"] { io.rename("staged/{name}", "s/{name}") },
@@ -149,7 +143,9 @@ test "a commit fails, and changes nothing, if another store's files are moved in
 }
 
 test "a store's files may be links to other places in its folder" {
-  history = fill_past_head()
+  make_store()
+  leave_past_head("s", "saved work\n")
+  history = io.read("s/history")
   io.make_folders("s/kept")
   if each(false, true) { io.save("s/kept/cut", "") }
   for name in ["history", "head"] { io.rename("s/{name}", "s/kept/{name}") }
@@ -165,7 +161,7 @@ test "a store's files may be links to other places in its folder" {
 }
 
 test "any changed byte or lost end is reported, and nothing is written over it" {
-  fill()
+  make_store()
   for name in ["history", "head"] {
     path: Path = "s/{name}"
     good = io.read(path)
@@ -185,21 +181,21 @@ test "any changed byte or lost end is reported, and nothing is written over it" 
 }
 
 test "the commits before a damaged one can still be read" {
-  fill()
+  make_store()
   io.save("s/history", io.read_text("s/history").replace("omar", "oman"))
   expect load("s") fails Problem.bad_commit(2)
   expect load("s", at: 1).size() == 1
 }
 
 test "a store that lost its head isn't started afresh" {
-  fill()
+  make_store()
   io.remove("s/head")
   expect create("s") fails Problem.bad_head
   expect io.read("s/history").size > 0
 }
 
 test "a head that's a link to nothing doesn't let init erase the history" {
-  fill()
+  make_store()
   history = io.read("s/history")
   io.remove("s/head")
   file_details.make_symlink("gone", "s/head")
@@ -277,7 +273,7 @@ test "wherever the head and the history end, a commit is read back or else chang
 }
 
 test "a store that lost its history isn't taken for an empty one" {
-  fill()
+  make_store()
   io.remove("s/history")
   create("s")
   expect load("s") fails io.Error { reason: :missing, .. }

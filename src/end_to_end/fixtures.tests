@@ -32,6 +32,9 @@ pub fn with_corrects(line: Str, value: Str) -> Text {
 pub const bags_page = `"bags":[{"passage":"bags/fee","version":1,"en":"Free","ar":"مجانا"}]`
 pub const desk_page = `"desk":[{"passage":"desk/pay","version":1,"en":"Pay","ar":"ادفع"}]`
 
+// What a writer that was killed halfway might have left past the head.
+pub const unfinished_write = "unfinished ".repeat(100)
+
 // The lines of a store's two files.
 pub data Stored { history: List<Text>, head: Text }
 

@@ -1,6 +1,7 @@
 // Helpers that run the real main on a simulated machine, and spell out what it should answer.
 import server/scenarios { CommandResult, run_command }
 import /src/main
+import /src/samples { leave_past_head }
 import ./fixtures { Stored, text_of }
 
 // Runs the scene on a machine that has no store yet.
@@ -27,6 +28,10 @@ pub fn with_files(stored: Stored, scene: fn()) {
 pub fn expect_files(stored: Stored) {
   expect scenarios.read_file("s/history") == text_of(stored.history)
   expect scenarios.read_file("s/head") == text_of([stored.head])
+}
+
+pub fn tear(store: Str, bytes: [u8]) {
+  scenarios.main_host().run_function(() => leave_past_head(store, bytes))
 }
 
 pub fn commit(lines: [Str]) -> CommandResult { run_command("s commit", input: lines.join("\n")) }
