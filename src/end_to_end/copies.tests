@@ -3,7 +3,7 @@ import file_details
 import io
 import sim
 import server/scenarios { CommandResult, main_host, power_loss, run_command, write_file }
-import ./end_to_end/machine { tear, with_machine }
+import ./machine { tear, with_machine }
 
 fn fee(name: Str, text: Str) -> Text {
   `{"author":"mona","changes":{"bags/NAME":{"to":{"en":"TEXT"}}}}`

@@ -1,6 +1,6 @@
 // Runs the real main beside the model, on generated sessions of good, repeated and spoiled commits.
 import server/scenarios { CommandResult, run_command }
-import ./main
+import ./machine { with_store }
 import ./model { Cell, Commit, Kind, Model, Pair, Slot, Stray, Write, refuses }
 
 // A u8 picks one of the things that there are at that point, such as a version or a commit.
@@ -218,8 +218,7 @@ fn expect_releases(model: Model) {
 test "receipts, refusals, pages, jobs and blockers agree with the model after every batch" (
   session: Session,
 ) with scenarios {
-  scenarios.run(main.main, autostart: false, () => {
-    expect run_command("s init") == CommandResult {}
+  with_store([], () => {
     var model = Model {}
     for batch in session {
       send(edit model, lines_for(model, batch))
@@ -258,8 +257,7 @@ fn expect_views(model: Model, at: Str) {
 // With one line in each command, there's a moment just after every commit at which to read.
 test "--at gives what was shown just after that commit, whatever has happened since" (steps: Steps)
     with scenarios {
-  scenarios.run(main.main, autostart: false, () => {
-    expect run_command("s init") == CommandResult {}
+  with_store([], () => {
     var model = Model {}, shown: List<CommandResult> = [run_command("s read")]
     for step in steps {
       send(edit model, lines_for(model, [step]))
@@ -281,8 +279,7 @@ test "--at gives what was shown just after that commit, whatever has happened si
 
 test "named pages, drafts, the log and one language's jobs agree with the model" (session: Session)
     with scenarios {
-  scenarios.run(main.main, autostart: false, () => {
-    expect run_command("s init") == CommandResult {}
+  with_store([], () => {
     var model = Model {}
     for batch in session {
       send(edit model, lines_for(model, batch))
