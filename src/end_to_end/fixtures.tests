@@ -124,3 +124,16 @@ pub const taken_over = Stored {
   ],
   head: `87f47c9a {"commits":3,"bytes":473}`,
 }
+
+// Edit 1 is public. Edit 3 lacks a translation, and edit 4 waits for it. Edit 6 lacks one too.
+pub const backlog = Stored {
+  history: [
+    `7d873021 {"number":1,"transaction":{"author":"mona","changes":{"bags/fee":{"to":{"en":"Fee 60"}},"bags/pets":{"to":{"ar":"لا حيوانات"}}},"after":{},"translations":[]}}`,
+    `d8799d08 {"number":2,"transaction":{"author":"omar","changes":{},"after":{},"translations":[{"passage":"bags/fee","version":1,"en":"Fee 60","ar":"الرسم 60"},{"passage":"bags/pets","version":1,"en":"No pets","ar":"لا حيوانات"}]}}`,
+    `f2265d59 {"number":3,"transaction":{"author":"lee","changes":{"bags/pets":{"base":1,"to":"removed"},"checkin/drop":{"to":{"ar":"سلّم حقيبتك"}}},"after":{},"translations":[]}}`,
+    `47bd9b49 {"number":4,"transaction":{"author":"mona","changes":{"bags/fee":{"base":1,"to":{"en":"Fee 70"}}},"after":{"checkin/drop":3},"translations":[]}}`,
+    `c27945da {"number":5,"transaction":{"author":"omar","changes":{},"after":{},"translations":[{"passage":"bags/fee","version":4,"en":"Fee 70","ar":"الرسم 70"}]}}`,
+    `90964e7c {"number":6,"transaction":{"author":"sara","changes":{"seats/exit":{"to":{"en":"Exit row"}}},"after":{},"translations":[]}}`,
+  ],
+  head: `8440be55 {"commits":6,"bytes":1057}`,
+}
