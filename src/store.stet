@@ -85,7 +85,7 @@ pub fn update<T: Owned, E>(
   // A writer waits for its turn before it looks at the store.
   claim before Store.new(_, folder) { has_turn(folder) }
 
-  // It writes only in these three steps, and never by a path, which may come to name another store.
+  // It writes only in these two steps, and never by a path, which may come to name another store.
   claim io.Folder.open_to_edit.calls.size <= 1
   claim never uses files except [
     files.read,
@@ -93,8 +93,7 @@ pub fn update<T: Owned, E>(
     io.Folder.lock,
     io.Folder.sync,
     move_to_cut,
-    add_commits,
-    save_head,
+    save_commits,
   ]
 
   // Only what no head covers is ever cut off, and never the new lines or any of `cut`.
@@ -138,8 +137,7 @@ pub fn update<T: Owned, E>(
   outcome = change(edit history)
 
   move_to_cut(edit store, loaded, head.bytes, on_moved)
-  bytes = add_commits(edit store, head, history)
-  save_head(edit store, Head { commits: history.size(), bytes })
+  save_commits(edit store, head, history)
   outcome
 }
 

@@ -88,11 +88,18 @@ fn cut_back(edit store: Store, loaded: io.File, size: Size) {
   store.save(store.history.name, loaded.read_exact(0, size) else fail Problem.changed)
 }
 
-// Adds the commits that `head` doesn't cover yet to the store's history, and returns its new size.
-// Fails if anyone else has written to that file.
-fn add_commits(edit store: Store, head: Head, history: History) -> Size {
-  claim never uses files except [files.read, Store.open_to_add, io.Appender.add, io.Appender.sync]
+// Adds the commits that `head` doesn't cover yet to the store's history, and saves a head that
+// does. Fails if anyone else has written to either file.
+fn save_commits(edit store: Store, head: Head, history: History) {
+  claim never uses files except [
+    files.read,
+    Store.open_to_add,
+    io.Appender.add,
+    io.Appender.sync,
+    save_head,
+  ]
 
+  // The file stays open and locked until the head is saved.
   var appender = store.open_to_add(store.history.name)
   store.confirm()
   if appender.size != head.bytes { fail Problem.changed }
@@ -102,7 +109,7 @@ fn add_commits(edit store: Store, head: Head, history: History) -> Size {
   written = appender.file.stat()
   if written.size != bytes { fail Problem.changed }
   store.record_write(store.history.name, written)
-  bytes
+  save_head(edit store, Head { commits: history.size(), bytes })
 }
 
 // Writes the commits that `head` doesn't cover yet, and returns the file's new size.
